@@ -1,0 +1,123 @@
+// What the chair supplies, and the check that its names all refer to something.
+
+import json { Json }
+
+pub data Dossier {
+  draft: Text,
+  revisions: List<Revision>,  // Oldest first. The last is the one under review.
+  features: Map<Text, Feature>,
+  implementations: Map<Text, Implementation>,
+  codebases: Map<Text, Codebase> = Map(),
+  tests: List<Test> = [],  // In the order that they were run.
+  criteria: Criteria = Criteria {},
+}
+
+// `changes` lists the features that this revision altered or introduced.
+pub data Revision { name: Text, changes: List<Text> = [] }
+
+pub data Feature { is_optional: Bool = false, needs: List<Text> = [] }
+
+// An ancestor is another implementation or a codebase.
+pub data Implementation { ancestors: List<Text> = [] }
+
+// Code that implementations descend from, but that isn't tested itself.
+pub data Codebase { ancestors: List<Text> = [] }
+
+// One try of one feature in one direction.
+pub data Test { feature: Text, sender: Text, receiver: Text, revision: Text, outcome: Outcome }
+
+pub type Outcome = passed | failed
+
+pub data Criteria {
+  mandatory: Quorum = Quorum {},
+  optional: Quorum = Quorum {},
+  // Whether a change to a feature also outdates the tests of the features that need it.
+  needed_changes_outdate: Bool = true,
+}
+
+// How many independent implementations have to be shown working in each role.
+pub data Quorum { senders: Count = 2, receivers: Count = 2 }
+
+pub type Count = Int where it >= 1
+
+pub Dossier is Json
+pub Feature is Json { is_optional as "optional" }
+
+// Why a dossier can't be reviewed.
+pub type Problem =
+  | malformed(Text)
+  | no_revisions
+  | no_features
+  | repeated_revision(Text)
+  | implementation_and_codebase(Text)
+  | unknown(kind: Kind, name: Text, place: Text)
+
+pub type Kind = feature | revision | implementation | ancestor
+
+pub Problem is Shown {
+  fn text(self) -> Text {
+    match self {
+      :malformed(reason) => reason
+      :no_revisions => "the draft has no revisions"
+      :no_features => "the draft has no features"
+      :repeated_revision(name) => "revision {json.quote(name)} is listed twice"
+      :implementation_and_codebase(name) =>
+        "{json.quote(name)} is both an implementation and a codebase"
+      :unknown(kind, name, place) => "{place} names an unknown {kind.name}, {json.quote(name)}"
+    }
+  }
+}
+
+// Unknown fields are refused, since a misspelled "ancestors" would make a fork look independent.
+pub fn Dossier.from_json(source: [u8]) -> Dossier fails Problem {
+  json.decode_strict<Dossier>(source) catch e {
+    // The error's own text hides the chair's names, which are what locate the mistake.
+    fail :malformed(if e.path.is_empty() { "{e.reason}" } else { "{e.path}: {e.reason}" })
+  }
+}
+
+// Fails with the first problem that it finds.
+pub fn Dossier.validate(self) fails Problem {
+  if @revisions.is_empty() { fail :no_revisions }
+  if @features.is_empty() { fail :no_features }
+
+  var revisions = Set<Text>()
+  for revision in @revisions {
+    if not revisions.add(revision.name) { fail :repeated_revision(revision.name) }
+    @check_features(revision.changes, "revision {json.quote(revision.name)}")
+  }
+
+  for name, feature in @features { @check_features(feature.needs, "feature {json.quote(name)}") }
+
+  for name, implementation in @implementations {
+    @check_ancestors(implementation.ancestors, "implementation {json.quote(name)}")
+  }
+
+  for name, codebase in @codebases {
+    if @implementations.has(name) { fail :implementation_and_codebase(name) }
+    @check_ancestors(codebase.ancestors, "codebase {json.quote(name)}")
+  }
+
+  for index, test in @tests {
+    place = "test {index + 1}"
+    if not @features.has(test.feature) { fail :unknown(:feature, test.feature, place) }
+    if not revisions.has(test.revision) { fail :unknown(:revision, test.revision, place) }
+    for name in [test.sender, test.receiver] {
+      if not @implementations.has(name) { fail :unknown(:implementation, name, place) }
+    }
+  }
+}
+
+fn Dossier.check_features(self, names: [Text], place: Str) fails Problem {
+  for name in names {
+    if not @features.has(name) { fail :unknown(:feature, name, place) }
+  }
+}
+
+fn Dossier.check_ancestors(self, names: [Text], place: Str) fails Problem {
+  for name in names {
+    if not @implementations.has(name) and not @codebases.has(name) {
+      fail :unknown(:ancestor, name, place)
+    }
+  }
+}

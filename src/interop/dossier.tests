@@ -1,0 +1,67 @@
+const valid = """
+  \{
+    "draft": "d",
+    "revisions": [\{"name": "00"}, \{"name": "01", "changes": ["hello"]}],
+    "features": \{"hello": \{}, "resume": \{"optional": true, "needs": ["hello"]}},
+    "implementations": \{"ash": \{"ancestors": ["lib"]}, "birch": \{}},
+    "codebases": \{"lib": \{"ancestors": ["birch"]}},
+    "tests": [
+      \{"feature": "resume", "sender": "ash", "receiver": "birch", "revision": "00", "outcome": "passed"}
+    ],
+    "criteria": \{"optional": \{"senders": 1}}
+  }
+  """
+
+// The message for the valid dossier after one edit to its text.
+fn refusal(before: Str, after: Str) -> Text {
+  Dossier.from_json(valid.replace(before, after)).validate() catch e { return e.text() }
+  "accepted"
+}
+
+test "a dossier is read, with defaults for what it leaves out" {
+  dossier = Dossier.from_json(valid)
+  dossier.validate()
+  expect dossier.features["hello"] == Feature { is_optional: false, needs: [] }
+  expect dossier.features["resume"] == Feature { is_optional: true, needs: ["hello"] }
+  expect dossier.criteria.mandatory == Quorum { senders: 2, receivers: 2 }
+  expect dossier.criteria.optional == Quorum { senders: 1, receivers: 2 }
+  expect dossier.criteria.needed_changes_outdate
+}
+
+test "a misspelled name is refused wherever it is" {
+  expect refusal(`"changes": ["hello"]`, `"changes": ["x"]`)
+    == `revision "01" names an unknown feature, "x"`
+  expect refusal(`"needs": ["hello"]`, `"needs": ["x"]`)
+    == `feature "resume" names an unknown feature, "x"`
+  expect refusal(`["lib"]`, `["x"]`) == `implementation "ash" names an unknown ancestor, "x"`
+  expect refusal(`["birch"]`, `["x"]`) == `codebase "lib" names an unknown ancestor, "x"`
+  expect refusal(`"feature": "resume"`, `"feature": "x"`) == `test 1 names an unknown feature, "x"`
+  expect refusal(`"revision": "00"`, `"revision": "x"`) == `test 1 names an unknown revision, "x"`
+  expect refusal(`"sender": "ash"`, `"sender": "x"`)
+    == `test 1 names an unknown implementation, "x"`
+  expect refusal(`"receiver": "birch"`, `"receiver": "lib"`)
+    == `test 1 names an unknown implementation, "lib"`
+}
+
+test "a name can't stand for two things" {
+  expect refusal(`"01"`, `"00"`) == `revision "00" is listed twice`
+  expect refusal(`"lib"`, `"ash"`) == `"ash" is both an implementation and a codebase`
+  expect refusal(`"birch": {}`, `"ash": {}`) == "implementations.ash: appears twice"
+}
+
+test "a misspelled field or a quorum of nobody is refused" {
+  expect refusal(`"ancestors": ["lib"]`, `"ancestor": ["lib"]`)
+    == "implementations.ash.ancestor: line 5: ancestor isn't allowed here. Did you mean ancestors?"
+  expect refusal(`"senders": 1`, `"senders": 0`) == "criteria.optional.senders: must be at least 1"
+}
+
+test "an empty draft is refused, since it would be ready with no evidence" {
+  dossier = Dossier.from_json(valid)
+  expect Dossier { ..dossier, revisions: [] }.validate() fails :no_revisions
+  expect Dossier { ..dossier, features: Map() }.validate() fails :no_features
+}
+
+test "broken JSON is refused with its position" {
+  expect refusal(`"draft": "d",`, `"draft": "d"`)
+    == "must be JSON, but has a syntax error at line 3, column 3"
+}
