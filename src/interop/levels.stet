@@ -1,0 +1,42 @@
+// Carries numbers along the links of a graph, which may have cycles. Ancestry and dependencies
+// both come down to this: whatever is true at one end of a link has to reach the other.
+
+// A number for each name. It's 0 for a name that was never raised.
+pub type Levels { by_name: Map<Text, Int> = Map() }
+
+pub data Link { from: Text, to: Text }
+
+pub fn Levels.new() -> Levels { Levels {} }
+
+pub fn Levels.of(self, name: Str) -> Int { @by_name.get(name) else 0 }
+
+// Makes a name's level at least this high.
+pub fn Levels.raise(edit self, name: Str, level: Int) {
+  if @of(name) < level { @by_name[name] = level }
+}
+
+// Raises levels just enough that no link leads to a lower level than it starts from.
+pub fn Levels.spread(edit self, links: [Link]) {
+  successors = successors_by_name(links)
+
+  // The highest levels are taken first, so that no name is raised twice.
+  var pending = successors.keys()
+  pending.sort_by(name => @of(name))
+
+  while pending.pop() is some(from) {
+    targets = successors.get(from) else continue
+    level = @of(from)
+    for to in targets {
+      if @of(to) < level {
+        @by_name[to] = level
+        pending.push(to)
+      }
+    }
+  }
+}
+
+fn successors_by_name(links: [Link]) -> Map<Text, List<Text>> {
+  var successors = Map<Text, List<Text>>()
+  for link in links { successors.get_or_insert(link.from, []).push(link.to) }
+  successors
+}

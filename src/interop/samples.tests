@@ -1,0 +1,13 @@
+// Short ways to write a dossier in a test.
+
+import ./dossier { Dossier, Feature, Implementation, Revision }
+
+// Three revisions, one mandatory feature, four unrelated implementations and no tests.
+pub fn sample() -> Dossier {
+  Dossier {
+    draft: "sample",
+    revisions: ["00", "01", "02"].map(name => Revision { name }),
+    features: Map.of_pairs([("hello", Feature {})]),
+    implementations: Map.of(["a", "b", "c", "d"], name => (Text(name), Implementation {})),
+  }
+}
