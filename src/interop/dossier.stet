@@ -1,6 +1,7 @@
 // What the chair supplies, and the check that its names all refer to something.
 
 import json { Json }
+import ./levels { Link }
 
 pub data Dossier {
   draft: Text,
@@ -120,4 +121,14 @@ fn Dossier.check_ancestors(self, names: [Text], place: Str) fails Problem {
       fail :unknown(:ancestor, name, place)
     }
   }
+}
+
+// A link from each feature to each one that needs it.
+internal fn Dossier.links_to_dependents(self) -> List<Link> {
+  var links = List<Link>()
+  for name, feature in @features {
+    for need in feature.needs { links.push(Link { from: need, to: name }) }
+  }
+
+  links
 }

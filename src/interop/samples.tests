@@ -1,6 +1,6 @@
 // Short ways to write a dossier in a test.
 
-import ./dossier { Dossier, Feature, Implementation, Revision }
+import ./dossier { Dossier, Feature, Implementation, Revision, Test }
 
 // Three revisions, one mandatory feature, four unrelated implementations and no tests.
 pub fn sample() -> Dossier {
@@ -10,4 +10,12 @@ pub fn sample() -> Dossier {
     features: Map.of_pairs([("hello", Feature {})]),
     implementations: Map.of(["a", "b", "c", "d"], name => (Text(name), Implementation {})),
   }
+}
+
+pub fn pass(sender: Str, receiver: Str, feature: Str = "hello", revision: Str = "02") -> Test {
+  Test { feature, sender, receiver, revision, outcome: :passed }
+}
+
+pub fn failure(sender: Str, receiver: Str, feature: Str = "hello", revision: Str = "02") -> Test {
+  Test { feature, sender, receiver, revision, outcome: :failed }
 }
