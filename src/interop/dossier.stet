@@ -132,3 +132,8 @@ internal fn Dossier.links_to_dependents(self) -> List<Link> {
 
   links
 }
+
+// A link from each feature to each one that it needs.
+internal fn Dossier.links_to_needs(self) -> List<Link> {
+  @links_to_dependents().map(link => Link { from: link.to, to: link.from })
+}

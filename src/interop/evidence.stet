@@ -3,34 +3,42 @@
 import ./dossier { Dossier, Test }
 import ./levels { Levels, Link }
 
-// What becomes of a test. If several reasons to discard it apply, it gets the first.
-pub type Status =
-  | outdated      // The feature changed after the revision tested.
-  | need_changed  // Something that the feature needs did.
-  | same_family   // The sender and the receiver aren't independent.
-  | superseded    // The same sender and receiver have a newer result.
-  | counts        // It's current. A pass supports the feature, and a failure is reported.
+// Each of the dossier's tests is in one of these lists, in its original order.
+pub data Evidence { current: List<Test>, discarded: List<Discarded> }
 
-// The status of each of the dossier's tests, in order.
-pub fn statuses(dossier: Dossier, family_of: Map<Text, Text>) -> List<Status> {
+// `number` is the test's place in the dossier, counting from 1.
+pub data Discarded { number: Int, test: Test, reason: Reason }
+
+// If several of these apply, a test gets the first.
+pub table Reason | description: Str {
+  outdated       | "the feature has changed since"
+  need_changed   | "something that the feature needs has changed since"
+  same_family    | "the two aren't independent"
+  superseded     | "there's a newer result"
+}
+
+pub fn sift(dossier: Dossier, family_of: Map<Text, Text>) -> Evidence {
   history = History.of(dossier)
   newest = newest_tests(dossier.tests, history)
 
-  List.filled_by(dossier.tests.size, index => {
-    test = dossier.tests[index]
-    tested = history.positions[test.revision]
-    if tested < history.own_change.of(test.feature) {
-      Status.outdated
-    } else if tested < history.needed_change.of(test.feature) {
-      Status.need_changed
-    } else if family_of[test.sender] == family_of[test.receiver] {
-      Status.same_family
-    } else if newest[subject(test)] != index {
-      Status.superseded
-    } else {
-      Status.counts
+  var current = List<Test>(), discarded = List<Discarded>()
+  for index, test in dossier.tests {
+    match objection(test, history, family_of, is_newest: newest[subject(test)] == index) {
+      some(reason) => discarded.push(Discarded { number: index + 1, test, reason })
+      none => current.push(test)
     }
-  })
+  }
+
+  Evidence { current, discarded }
+}
+
+fn objection(test: Test, history: History, family_of: Map<Text, Text>, is_newest: Bool) -> Reason? {
+  tested = history.positions[test.revision]
+  if tested < history.own_change.of(test.feature) { return :outdated }
+  if tested < history.needed_change.of(test.feature) { return :need_changed }
+  if family_of[test.sender] == family_of[test.receiver] { return :same_family }
+  if not is_newest { return :superseded }
+  none
 }
 
 // Revisions are compared by their positions in the dossier, and never by their names.

@@ -2,9 +2,12 @@ import ./ancestry
 import ./dossier { Feature, Revision }
 import ./samples { failure, pass, sample }
 
+// A word for what becomes of each test.
 fn judge(dossier: Dossier, tests: [Test]) -> Text {
-  found = statuses(Dossier { ..dossier, tests: copy tests }, ancestry.families(dossier))
-  found.map(status => status.name).join(" ")
+  evidence = sift(Dossier { ..dossier, tests: copy tests }, ancestry.families(dossier))
+  var words = List.filled(evidence.current.size, Text("counts"))
+  for discarded in evidence.discarded { words.insert(discarded.number - 1, discarded.reason.name) }
+  words.join(" ")
 }
 
 test "a test counts from the revision that last changed its feature" {

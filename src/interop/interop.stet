@@ -3,7 +3,10 @@
 
 pub module
 
+import ./ancestry
 import ./dossier
+import ./evidence
+import ./readiness
 
 pub type Kind = dossier.Kind
 
@@ -19,3 +22,33 @@ pub type Outcome = dossier.Outcome
 pub type Criteria = dossier.Criteria
 pub type Quorum = dossier.Quorum
 pub type Problem = dossier.Problem
+pub type Finding = readiness.Finding
+pub type Support = readiness.Support
+pub type Discarded = evidence.Discarded
+pub type Reason = evidence.Reason
+
+pub data Report {
+  draft: Text,
+  revision: Text,
+  is_ready: Bool,  // Whether the draft can advance as it stands.
+  features: Map<Text, Finding>,
+  families: Map<Text, Text>,  // The family of each implementation and codebase.
+  discarded: List<Discarded>,
+}
+
+// Reviews the dossier's last revision.
+pub fn review(draft: Dossier) -> Report fails Problem {
+  draft.validate()
+  families = ancestry.families(draft)
+  sifted = evidence.sift(draft, families)
+  features = readiness.findings(draft, families, sifted.current)
+
+  Report {
+    draft: draft.draft,
+    revision: draft.revisions[draft.revisions.size - 1].name,
+    is_ready: features.all((_, finding) => finding.is_ready),
+    features,
+    families,
+    discarded: sifted.discarded,
+  }
+}

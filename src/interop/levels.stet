@@ -15,6 +15,11 @@ pub fn Levels.raise(edit self, name: Str, level: Int) {
   if @of(name) < level { @by_name[name] = level }
 }
 
+// Where all that matters is yes or no, a name is marked by raising it above 0.
+pub fn Levels.mark(edit self, name: Str) { @raise(name, 1) }
+
+pub fn Levels.is_marked(self, name: Str) -> Bool { @of(name) > 0 }
+
 // Raises levels just enough that no link leads to a lower level than it starts from.
 pub fn Levels.spread(edit self, links: [Link]) {
   successors = successors_by_name(links)

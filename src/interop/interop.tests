@@ -1,0 +1,72 @@
+import ./samples { failure, pass, sample }
+
+fn both_ways(feature: Str) -> List<Test> { [pass("a", "b", feature), pass("b", "a", feature)] }
+
+fn unready_features(report: Report) -> List<Text> {
+  report.features.filter((_, finding) => not finding.is_ready).keys()
+}
+
+test "two independent implementations that work both ways are enough" {
+  report = review(Dossier { ..sample(), tests: both_ways("hello") })
+  expect report.is_ready and report.revision == "02"
+  expect report.features["hello"].support.senders == Set.of(["a", "b"])
+  expect report.features["hello"].support.receivers == Set.of(["a", "b"])
+}
+
+test "each role needs its own quorum" {
+  expect not review(sample()).is_ready
+  expect not review(Dossier { ..sample(), tests: [pass("a", "b"), pass("a", "c")] }).is_ready
+  expect not review(Dossier { ..sample(), tests: [pass("b", "a"), pass("c", "a")] }).is_ready
+  expect review(Dossier { ..sample(), tests: [pass("a", "b"), pass("c", "d")] }).is_ready
+}
+
+test "a fork adds no sender and no receiver" {
+  var draft = Dossier { ..sample(), tests: [pass("a", "b"), pass("c", "d")] }
+  (fork, parent) = each(("c", "a"), ("d", "b"))
+  draft.implementations[fork].ancestors = [parent]
+  expect not review(draft).is_ready
+}
+
+test "an outdated pass doesn't make a feature ready" {
+  var draft = Dossier { ..sample(), tests: [pass("a", "b", revision: "01"), pass("b", "a")] }
+  expect review(draft).is_ready
+
+  draft.revisions[2].changes = ["hello"]
+  expect not review(draft).is_ready
+  expect review(draft).discarded
+    == [Discarded { number: 1, test: draft.tests[0], reason: :outdated }]
+}
+
+test "a failure withdraws that pair's pass, and doesn't block other pairs" {
+  expect not review(Dossier {
+    ..sample(),
+    tests: both_ways("hello") + [failure("a", "b")],
+  }).is_ready
+
+  report = review(Dossier { ..sample(), tests: both_ways("hello") + [failure("a", "c")] })
+  expect report.is_ready and report.features["hello"].support.failures == [failure("a", "c")]
+}
+
+test "a feature waits for all that it needs, even in a cycle" {
+  var draft = Dossier { ..sample(), tests: both_ways("hello") + both_ways("ping") }
+  draft.features["hello"].needs = ["ping"]
+  draft.features["ping"] = Feature { needs: ["pong"] }
+  draft.features["pong"] = Feature { needs: ["ping"] }
+  expect unready_features(review(draft)) == ["hello", "ping", "pong"]
+  expect review(draft).features["hello"].unready_needs == ["ping"]
+
+  draft.tests += both_ways("pong")
+  expect review(draft).is_ready
+}
+
+test "an optional feature has its own criteria, unless a mandatory one needs it" {
+  var draft = Dossier { ..sample(), tests: both_ways("hello") + [pass("a", "b", "extra")] }
+  draft.features["extra"] = Feature { is_optional: true }
+  draft.criteria.optional = Quorum { senders: 1, receivers: 1 }
+  expect review(draft).is_ready
+
+  draft.features["hello"].needs = ["extra"]
+  expect unready_features(review(draft)) == ["hello", "extra"]
+}
+
+expect review(Dossier { ..sample(), tests: [pass("a", "z")] }) fails :unknown(:implementation, _, _)
