@@ -3,6 +3,7 @@
 
 pub module
 
+import json { Json }
 import ./ancestry
 import ./dossier
 import ./evidence
@@ -35,6 +36,8 @@ pub data Report {
   families: Map<Text, Text>,  // The family of each implementation and codebase.
   discarded: List<Discarded>,
 }
+
+pub Report is Json
 
 // Reviews the dossier's last revision.
 pub fn review(draft: Dossier) -> Report fails Problem {

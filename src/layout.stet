@@ -1,0 +1,82 @@
+// Lays out a report for a person to read.
+
+import interop { Finding, Report, Test }
+import printf
+import unicode
+
+pub fn text(report: Report) -> Text {
+  [
+    headline(report),
+    section("Features", feature_rows(report)),
+    section("Counted as one implementation", family_rows(report)),
+    section("Current failures", failure_rows(report)),
+    section("Discarded tests", discarded_rows(report)),
+  ].join("")
+}
+
+fn headline(report: Report) -> Text {
+  verdict = if report.is_ready { "ready" } else { "unready" }
+  printf.replace_control_chars("{report.draft}, revision {report.revision}: {verdict}") + "\n"
+}
+
+// A section with no rows is left out. The table makes the chair's names safe to print.
+fn section(title: Str, rows: [List<Text>]) -> Text {
+  if rows.is_empty() { return "" }
+
+  var out = "\n{title}\n"
+  for line in unicode.format_table(rows, []).lines() { out.add("  {line}\n") }
+  out
+}
+
+fn feature_rows(report: Report) -> List<List<Text>> {
+  var rows: List<List<Text>> = [["name", "held to", "senders", "receivers", "verdict"]]
+  for name, finding in report.features {
+    rows.push([
+      name,
+      if finding.is_essential { "mandatory" } else { "optional" },
+      role_cell(finding.support.senders, finding.quorum.senders),
+      role_cell(finding.support.receivers, finding.quorum.receivers),
+      verdict_cell(finding),
+    ])
+  }
+
+  rows
+}
+
+fn role_cell(families: Set<Text>, quorum: Int) -> Text {
+  count = "{families.size}/{quorum}"
+  if families.is_empty() { count } else { "{count} {families.keys().join(", ")}" }
+}
+
+fn verdict_cell(finding: Finding) -> Text {
+  if finding.is_ready { return "ready" }
+  if finding.unready_needs.is_empty() { return "unready" }
+  "unready, waits for {finding.unready_needs.join(", ")}"
+}
+
+fn family_rows(report: Report) -> List<List<Text>> {
+  var members = Map<Text, List<Text>>()
+  for name, family in report.families { members.get_or_insert(family, []).push(name) }
+  members.values().filter(names => names.size > 1).map(names => [names.join(", ")])
+}
+
+fn failure_rows(report: Report) -> List<List<Text>> {
+  var rows = List<List<Text>>()
+  for _, finding in report.features { rows += finding.support.failures.map(test_cells) }
+  rows
+}
+
+fn discarded_rows(report: Report) -> List<List<Text>> {
+  var rows = List<List<Text>>()
+  for discarded in report.discarded {
+    rows.push(
+      ["#{discarded.number}"] + test_cells(discarded.test) + [Text(discarded.reason.description)]
+    )
+  }
+
+  rows
+}
+
+fn test_cells(test: Test) -> List<Text> {
+  [test.feature, "{test.sender} -> {test.receiver}", "{test.outcome.name} at {test.revision}"]
+}

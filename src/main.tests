@@ -1,0 +1,74 @@
+// These tests run the real main on a simulated machine.
+
+import server/scenarios { CommandResult, run_command }
+
+const relay: Str = embed "../examples/relay.json"
+const relay_report: Str = embed "../examples/relay.txt"
+
+// A draft whose one test meets its criteria.
+const small = `{"draft": "d", "revisions": [{"name": "00"}], "features": {"f": {}},`
+  + `"implementations": {"a": {}, "b": {}}, "criteria": {"mandatory": {"senders": 1, "receivers": 1}},`
+  + `"tests": [{"feature": "f", "sender": "a", "receiver": "b", "revision": "00", "outcome": "passed"}]}`
+
+fn with_tool(scene: fn()) {
+  scenarios.run(main, autostart: false, files: [("relay.json", relay)], scene)
+}
+
+test "an unready draft exits with 1" with scenarios {
+  with_tool(() => {
+    expect run_command("relay.json") == CommandResult { exit_code: 1, stdout: relay_report }
+  })
+}
+
+test "a ready draft exits with 0" with scenarios {
+  report = """
+    d, revision 00: ready
+
+    Features
+      name  held to    senders  receivers  verdict
+      f     mandatory  1/1 a    1/1 b      ready
+
+    """
+
+  with_tool(() => {
+    expect run_command("-", input: small) == CommandResult { stdout: report }
+  })
+}
+
+test "--json prints the library's report" with scenarios {
+  with_tool(() => {
+    printed = run_command("--json relay.json")
+    expect printed.exit_code == 1
+    expect json.decode<Report>(printed.stdout) == interop.review(Dossier.from_json(relay))
+  })
+}
+
+test "a dossier that can't be reviewed exits with 2, and prints no report" with scenarios {
+  with_tool(() => {
+    expect run_command("x")
+      == CommandResult { exit_code: 2, stderr: "interop: \"x\": no such file or folder\n" }
+    expect run_command("-", input: small.replace(`"sender": "a"`, `"sender": "z"`))
+      == CommandResult {
+        exit_code: 2,
+        stderr: "interop: test 1 names an unknown implementation, \"z\"\n",
+      }
+
+    expect run_command("").exit_code == 2
+  })
+}
+
+test "a name can't forge a line of the report or control the terminal" with scenarios {
+  forged = small.replace(each(`"d"`, `"00"`, `"f"`, `"a"`), `"x\nready\u001b[2J"`)
+  with_tool(() => {
+    printed = run_command("-", input: forged).stdout
+    expect printed.lines().size == 5 and not printed.bytes.has(0x1b)
+  })
+}
+
+test "a damaged dossier is reviewed or refused, and never panics" (position: u16, new_byte: u8?) {
+  var source = copy relay.bytes
+  index = Int(position) % source.size
+  if new_byte is some(byte) { source[index] = byte } else { source.truncate(index) }
+  report = interop.review(Dossier.from_json(source)) catch interop.Problem(_) { return }
+  expect layout.text(report).contains("Features")
+}
