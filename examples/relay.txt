@@ -8,6 +8,11 @@ Features
   early-data   optional   2/2 ash, birch  2/2 birch, ash    unready, waits for resumption
   compression  optional   0/2             0/2               unready
 
+Cutting these optional features together would make the draft ready
+  resumption
+  early-data
+  compression
+
 Counted as one implementation
   ash, ash-go, librelay
 

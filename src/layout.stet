@@ -8,6 +8,7 @@ pub fn text(report: Report) -> Text {
   [
     headline(report),
     section("Features", feature_rows(report)),
+    section(cut_title(report), report.cut.features.map(name => [name])),
     section("Counted as one implementation", family_rows(report)),
     section("Current failures", failure_rows(report)),
     section("Discarded tests", discarded_rows(report)),
@@ -52,6 +53,14 @@ fn verdict_cell(finding: Finding) -> Text {
   if finding.is_ready { return "ready" }
   if finding.unready_needs.is_empty() { return "unready" }
   "unready, waits for {finding.unready_needs.join(", ")}"
+}
+
+fn cut_title(report: Report) -> Str {
+  if report.cut.leaves_ready {
+    "Cutting these optional features together would make the draft ready"
+  } else {
+    "These optional features could be cut together, but that wouldn't leave a ready draft"
+  }
 }
 
 fn family_rows(report: Report) -> List<List<Text>> {

@@ -5,6 +5,7 @@ pub module
 
 import json { Json }
 import ./ancestry
+import ./cuts
 import ./dossier
 import ./evidence
 import ./readiness
@@ -25,6 +26,7 @@ pub type Quorum = dossier.Quorum
 pub type Problem = dossier.Problem
 pub type Finding = readiness.Finding
 pub type Support = readiness.Support
+pub type Cut = cuts.Cut
 pub type Discarded = evidence.Discarded
 pub type Reason = evidence.Reason
 
@@ -33,6 +35,7 @@ pub data Report {
   revision: Text,
   is_ready: Bool,  // Whether the draft can advance as it stands.
   features: Map<Text, Finding>,
+  cut: Cut,
   families: Map<Text, Text>,  // The family of each implementation and codebase.
   discarded: List<Discarded>,
 }
@@ -50,6 +53,7 @@ pub fn review(draft: Dossier) -> Report fails Problem {
     draft: draft.draft,
     revision: draft.revisions[draft.revisions.size - 1].name,
     is_ready: features.all((_, finding) => finding.is_ready),
+    cut: cuts.propose(features),
     features,
     families,
     discarded: sifted.discarded,

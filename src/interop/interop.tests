@@ -1,6 +1,4 @@
-import ./samples { failure, pass, sample }
-
-fn both_ways(feature: Str) -> List<Test> { [pass("a", "b", feature), pass("b", "a", feature)] }
+import ./samples { both_ways, failure, pass, sample }
 
 fn unready_features(report: Report) -> List<Text> {
   report.features.filter((_, finding) => not finding.is_ready).keys()

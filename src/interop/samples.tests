@@ -19,3 +19,6 @@ pub fn pass(sender: Str, receiver: Str, feature: Str = "hello", revision: Str = 
 pub fn failure(sender: Str, receiver: Str, feature: Str = "hello", revision: Str = "02") -> Test {
   Test { feature, sender, receiver, revision, outcome: :failed }
 }
+
+// Tests that meet the default criteria for a feature.
+pub fn both_ways(feature: Str) -> List<Test> { [pass("a", "b", feature), pass("b", "a", feature)] }
