@@ -13,6 +13,11 @@ Cutting these optional features together would make the draft ready
   early-data
   compression
 
+Pairings to test next
+  birch -> ash     resumption   passed on an older revision
+  ash -> cedar     compression  one has passed in its role with another partner
+  birch -> ash-go  compression  one has passed in its role with another partner
+
 Counted as one implementation
   ash, ash-go, librelay
 

@@ -9,6 +9,8 @@ pub fn text(report: Report) -> Text {
     headline(report),
     section("Features", feature_rows(report)),
     section(cut_title(report), report.cut.features.map(name => [name])),
+    section("Pairings to test next", pairing_rows(report)),
+    section("Gaps that these implementations can't close", shortfall_rows(report)),
     section("Counted as one implementation", family_rows(report)),
     section("Current failures", failure_rows(report)),
     section("Discarded tests", discarded_rows(report)),
@@ -61,6 +63,25 @@ fn cut_title(report: Report) -> Str {
   } else {
     "These optional features could be cut together, but that wouldn't leave a ready draft"
   }
+}
+
+fn pairing_rows(report: Report) -> List<List<Text>> {
+  var rows = List<List<Text>>()
+  for pairing in report.plan.pairings {
+    for feature, prospect in pairing.features {
+      rows.push(["{pairing.sender} -> {pairing.receiver}", feature, prospect.description])
+    }
+  }
+
+  rows
+}
+
+fn shortfall_rows(report: Report) -> List<List<Text>> {
+  report.plan.shortfalls.map(shortfall => [
+    shortfall.feature,
+    "would still lack {shortfall.senders.with_noun("sender", "senders")}"
+      + " and {shortfall.receivers.with_noun("receiver", "receivers")}",
+  ])
 }
 
 fn family_rows(report: Report) -> List<List<Text>> {

@@ -3,8 +3,12 @@
 import ./dossier { Dossier, Test }
 import ./levels { Levels, Link }
 
-// Each of the dossier's tests is in one of these lists, in its original order.
-pub data Evidence { current: List<Test>, discarded: List<Discarded> }
+// Each of the dossier's tests is either current or discarded.
+pub data Evidence {
+  current: List<Test>,
+  discarded: List<Discarded>,
+  newest: List<Test>,  // One for each subject, current or not. These are only hints for planning.
+}
 
 // `number` is the test's place in the dossier, counting from 1.
 pub data Discarded { number: Int, test: Test, reason: Reason }
@@ -29,7 +33,7 @@ pub fn sift(dossier: Dossier, family_of: Map<Text, Text>) -> Evidence {
     }
   }
 
-  Evidence { current, discarded }
+  Evidence { current, discarded, newest: newest.map((_, index) => dossier.tests[index]) }
 }
 
 fn objection(test: Test, history: History, family_of: Map<Text, Text>, is_newest: Bool) -> Reason? {
@@ -61,9 +65,9 @@ fn History.of(dossier: Dossier) -> History {
 }
 
 // What a test is about. Only one result for each subject counts.
-pub data Subject { feature: Text, sender: Text, receiver: Text }
+data Subject { feature: Text, sender: Text, receiver: Text }
 
-pub fn subject(test: Test) -> Subject {
+fn subject(test: Test) -> Subject {
   Subject { feature: test.feature, sender: test.sender, receiver: test.receiver }
 }
 

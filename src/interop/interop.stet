@@ -8,6 +8,8 @@ import ./ancestry
 import ./cuts
 import ./dossier
 import ./evidence
+import ./gaps
+import ./plans
 import ./readiness
 
 pub type Kind = dossier.Kind
@@ -27,6 +29,10 @@ pub type Problem = dossier.Problem
 pub type Finding = readiness.Finding
 pub type Support = readiness.Support
 pub type Cut = cuts.Cut
+pub type Plan = plans.Plan
+pub type Pairing = plans.Pairing
+pub type Prospect = gaps.Prospect
+pub type Shortfall = plans.Shortfall
 pub type Discarded = evidence.Discarded
 pub type Reason = evidence.Reason
 
@@ -36,6 +42,7 @@ pub data Report {
   is_ready: Bool,  // Whether the draft can advance as it stands.
   features: Map<Text, Finding>,
   cut: Cut,
+  plan: Plan,
   families: Map<Text, Text>,  // The family of each implementation and codebase.
   discarded: List<Discarded>,
 }
@@ -54,6 +61,7 @@ pub fn review(draft: Dossier) -> Report fails Problem {
     revision: draft.revisions[draft.revisions.size - 1].name,
     is_ready: features.all((_, finding) => finding.is_ready),
     cut: cuts.propose(features),
+    plan: plans.propose(draft, families, features, sifted.newest),
     features,
     families,
     discarded: sifted.discarded,

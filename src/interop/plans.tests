@@ -1,0 +1,71 @@
+import ./dossier { Feature, Quorum }
+import ./interop { review }
+import ./samples { both_ways, failure, pass, sample }
+
+// A line for each proposed test, in the plan's order.
+fn proposed(draft: Dossier) -> List<Text> {
+  review(draft).plan.pairings.flat_map(
+    pairing => pairing.features.map(
+      (name, prospect) => "{pairing.sender}>{pairing.receiver} {name} {prospect.name}"
+    )
+  )
+}
+
+test "a ready draft needs no tests" {
+  expect review(Dossier { ..sample(), tests: both_ways("hello") }).plan
+    == Plan { pairings: [], shortfalls: [] }
+}
+
+test "pairs whose passes are outdated are asked to try again" {
+  var draft = Dossier {
+    ..sample(),
+    tests: [pass("c", "d", revision: "00"), pass("d", "b", revision: "00")],
+  }
+
+  draft.revisions[1].changes = ["hello"]
+  expect proposed(draft) == ["c>d hello passed_before", "d>b hello passed_before"]
+}
+
+test "a missing sender is paired with a receiver that's known to work" {
+  draft = Dossier { ..sample(), tests: [pass("a", "c"), pass("a", "d"), failure("b", "c")] }
+  expect proposed(draft) == ["b>d hello one_has_passed"]
+}
+
+test "a pair that failed is proposed when there's no other" {
+  var draft = Dossier { ..sample(), tests: [pass("a", "b"), failure("b", "a")] }
+  expect not proposed(draft)[0].starts_with("b>a")
+
+  draft.implementations.retain((name, _) => name < "c")
+  expect proposed(draft) == ["b>a hello failed_before"]
+}
+
+test "three families meet a quorum of three in three tests" {
+  var draft = sample()
+  draft.implementations["d"].ancestors = ["a"]
+  draft.criteria.mandatory = Quorum { senders: 3, receivers: 3 }
+  expect proposed(draft).size == 3 and review(draft).plan.shortfalls.is_empty()
+}
+
+test "a gap that needs another implementation is narrowed, and the rest is reported" {
+  var draft = sample()
+  draft.criteria.mandatory = Quorum { senders: Int.max_value(), receivers: 5 }
+  expect proposed(draft).size == 4
+  expect review(draft).plan.shortfalls
+    == [Shortfall { feature: "hello", senders: Int.max_value() - 4, receivers: 1 }]
+}
+
+test "one family has nobody to test with" {
+  var draft = sample()
+  draft.implementations["a"].ancestors = ["b", "c", "d"]
+  expect review(draft).plan
+    == Plan { pairings: [], shortfalls: [Shortfall { feature: "hello", senders: 2, receivers: 2 }] }
+}
+
+test "a pairing that helps a mandatory feature comes before one that helps two optional ones" {
+  var draft = sample()
+  draft.features =
+    Map.of(["x", "y", "z"], name => (Text(name), Feature { is_optional: name != "z" }))
+  draft.implementations.retain((name, _) => name < "c")
+  draft.tests = [pass("a", "b", "x"), pass("a", "b", "y"), pass("b", "a", "z")]
+  expect proposed(draft) == ["a>b z untried", "b>a x untried", "b>a y untried"]
+}
