@@ -17,7 +17,7 @@
     "ash": {"ancestors": ["librelay"]},
     "ash-go": {"ancestors": ["librelay"]},
     "birch": {},
-    "cedar": {}
+    "cedar": {"cannot_send": ["compression"]}
   },
   "tests": [
     {"feature": "handshake", "sender": "ash", "receiver": "birch", "revision": "00", "outcome": "passed"},

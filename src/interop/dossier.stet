@@ -18,8 +18,12 @@ pub data Revision { name: Text, changes: List<Text> = [] }
 
 pub data Feature { is_optional: Bool = false, needs: List<Text> = [] }
 
-// An ancestor is another implementation or a codebase.
-pub data Implementation { ancestors: List<Text> = [] }
+pub data Implementation {
+  ancestors: List<Text> = [],  // Other implementations, or codebases.
+  // Features that it shouldn't be asked to test in a role. Tests that it has run still count.
+  cannot_send: List<Text> = [],
+  cannot_receive: List<Text> = [],
+}
 
 // Code that implementations descend from, but that isn't tested itself.
 pub data Codebase { ancestors: List<Text> = [] }
@@ -91,7 +95,10 @@ pub fn Dossier.validate(self) fails Problem {
   for name, feature in @features { @check_features(feature.needs, "feature {json.quote(name)}") }
 
   for name, implementation in @implementations {
-    @check_ancestors(implementation.ancestors, "implementation {json.quote(name)}")
+    place = "implementation {json.quote(name)}"
+    @check_ancestors(implementation.ancestors, place)
+    @check_features(implementation.cannot_send, place)
+    @check_features(implementation.cannot_receive, place)
   }
 
   for name, codebase in @codebases {

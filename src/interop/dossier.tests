@@ -34,6 +34,10 @@ test "a misspelled name is refused wherever it is" {
   expect refusal(`"needs": ["hello"]`, `"needs": ["x"]`)
     == `feature "resume" names an unknown feature, "x"`
   expect refusal(`["lib"]`, `["x"]`) == `implementation "ash" names an unknown ancestor, "x"`
+  expect refusal(
+    `"birch": {}`,
+    each(`"birch": {"cannot_send": ["x"]}`, `"birch": {"cannot_receive": ["x"]}`),
+  ) == `implementation "birch" names an unknown feature, "x"`
   expect refusal(`["birch"]`, `["x"]`) == `codebase "lib" names an unknown ancestor, "x"`
   expect refusal(`"feature": "resume"`, `"feature": "x"`) == `test 1 names an unknown feature, "x"`
   expect refusal(`"revision": "00"`, `"revision": "x"`) == `test 1 names an unknown revision, "x"`

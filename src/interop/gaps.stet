@@ -43,31 +43,41 @@ fn RoleGap.fill(edit self, family: Str) {
 
 // A test that could be run.
 pub type Candidate { sender: Party, receiver: Party, prospect: Prospect }
-type Party { name: Str, family: Str }
 
-// Every test of a feature between two families, best first. `results` has the newest result of
-// each pair that has tried it.
+// An implementation in one role, and whether any pair's newest result has it passing there.
+type Party { name: Str, family: Str, has_passed: Bool }
+
+// Every test of a feature that two families could run, best first. `results` has the newest result
+// of each pair that has tried it.
 pub fn candidates(
   dossier: Dossier,
   family_of: Map<Text, Text>,
+  feature: Text,
   results: [Test],
 ) -> List<Candidate> {
-  parties = dossier.implementations.map((name, _) => Party { name, family: family_of[name] })
   passes = results.filter(test => test.outcome == :passed)
   have_sent = Set.of(passes.map(test => test.sender))
   have_received = Set.of(passes.map(test => test.receiver))
 
+  var senders = List<Party>(), receivers = List<Party>()
+  for name, implementation in dossier.implementations {
+    family = family_of[name]
+    if not implementation.cannot_send.has(feature) {
+      senders.push(Party { name, family, has_passed: have_sent.has(name) })
+    }
+
+    if not implementation.cannot_receive.has(feature) {
+      receivers.push(Party { name, family, has_passed: have_received.has(name) })
+    }
+  }
+
   var found = List<Candidate>()
-  for sender in parties {
-    outcomes = Map.of(
-      results.filter(test => test.sender == sender.name),
-      test => (test.receiver, test.outcome),
-    )
-    has_sent = have_sent.has(sender.name)
-    for receiver in parties {
+  for sender in senders {
+    sent = results.filter(test => test.sender == sender.name)
+    outcomes = Map.of(sent, test => (test.receiver, test.outcome))
+    for receiver in receivers {
       if sender.family == receiver.family { continue }
-      prospect =
-        prospect_of(outcomes.get(receiver.name), has_sent, have_received.has(receiver.name))
+      prospect = prospect_of(outcomes.get(receiver.name), sender.has_passed, receiver.has_passed)
       found.push(Candidate { sender, receiver, prospect })
     }
   }

@@ -28,11 +28,10 @@ pub fn propose(
     var gap = Gap.of(finding)
     if not gap.is_open() { continue }
 
-    for proposal in gap.close(
-      gaps.candidates(dossier, family_of, results.get_or_insert(feature, []))
-    ) {
-      by_pair.get_or_insert((proposal.sender, proposal.receiver), Map())[feature] =
-        proposal.prospect
+    tried = results.get_or_insert(feature, [])
+    for proposal in gap.close(gaps.candidates(dossier, family_of, feature, tried)) {
+      edit features = by_pair.get_or_insert((proposal.sender, proposal.receiver), Map())
+      features[feature] = proposal.prospect
     }
 
     if gap.is_open() {

@@ -69,3 +69,11 @@ test "a pairing that helps a mandatory feature comes before one that helps two o
   draft.tests = [pass("a", "b", "x"), pass("a", "b", "y"), pass("b", "a", "z")]
   expect proposed(draft) == ["a>b z untried", "b>a x untried", "b>a y untried"]
 }
+
+test "nobody is asked to take a role that it lacks" {
+  var draft = sample()
+  for name in ["a", "b"] { draft.implementations[name].cannot_send = ["hello"] }
+  for name in ["a", "c", "d"] { draft.implementations[name].cannot_receive = ["hello"] }
+  expect proposed(draft) == ["c>b hello untried", "d>b hello untried"]
+  expect review(draft).plan.shortfalls == [Shortfall { feature: "hello", senders: 0, receivers: 1 }]
+}
