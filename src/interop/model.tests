@@ -1,0 +1,274 @@
+// Compares the library with a slow, plain reading of its rules, on random dossiers. The model
+// calls none of the library's code.
+
+import random { Rng }
+import ./interop {
+  Codebase, Criteria, Dossier, Feature, Implementation, Quorum, Report, Revision, Test, review,
+}
+
+fn pick(edit rng: Rng, names: [Text]) -> Text { names[rng.below(names.size)] }
+
+fn some_of(edit rng: Rng, names: [Text], one_in: Int) -> List<Text> {
+  names.filter(_ => rng.below(one_in) == 0)
+}
+
+fn random_quorum(edit rng: Rng) -> Quorum {
+  Quorum { senders: 1 + rng.below(3), receivers: 1 + rng.below(3) }
+}
+
+// Names are few, so that cycles, repeated tests and shared ancestors are all common.
+fn random_dossier(seed: u64) -> Dossier {
+  var rng = random.new(seed)
+  features = List.filled_by(1 + rng.below(5), n => "f{n}")
+  teams = List.filled_by(1 + rng.below(5), n => "i{n}")
+  bases = List.filled_by(rng.below(3), n => "c{n}")
+  revisions = List.filled_by(1 + rng.below(3), n => "{10 - n}")
+
+  Dossier {
+    draft: "random",
+    revisions: revisions.map(name => Revision { name, changes: some_of(edit rng, features, 5) }),
+    features: Map.of(
+      features,
+      name => (
+        name,
+        Feature { is_optional: rng.below(3) > 0, needs: some_of(edit rng, features, 5) },
+      ),
+    ),
+    implementations: Map.of(
+      teams,
+      name => (
+        name,
+        Implementation {
+          ancestors: some_of(edit rng, teams + bases, 14),
+          cannot_send: some_of(edit rng, features, 5),
+          cannot_receive: some_of(edit rng, features, 5),
+        },
+      ),
+    ),
+    codebases: Map.of(
+      bases,
+      name => (name, Codebase { ancestors: some_of(edit rng, teams + bases, 8) }),
+    ),
+    tests: List.filled_by(rng.below(70), _ => Test {
+      feature: pick(edit rng, features),
+      sender: pick(edit rng, teams),
+      receiver: pick(edit rng, teams),
+      revision: pick(edit rng, revisions),
+      outcome: if rng.below(5) == 0 { :failed } else { :passed },
+    }),
+    criteria: Criteria {
+      mandatory: random_quorum(edit rng),
+      optional: random_quorum(edit rng),
+      needed_changes_outdate: rng.below(2) == 0,
+    },
+  }
+}
+
+// A name, and all that can be reached from it by steps.
+fn closure(start: Text, step: fn(Text) -> List<Text>) -> List<Text> {
+  var found: List<Text> = [start], done = 0
+  while done < found.size {
+    for name in step(copy found[done]) { found.push_unique(name) }
+    done += 1
+  }
+
+  found
+}
+
+fn lineage(draft: Dossier, name: Text) -> List<Text> {
+  closure(name, child => if draft.codebases.has(child) {
+    draft.codebases[child].ancestors
+  } else {
+    draft.implementations[child].ancestors
+  })
+}
+
+// The first listed of the implementations that count as one with this one.
+fn family(draft: Dossier, name: Text) -> Text {
+  everyone = draft.implementations.keys() + draft.codebases.keys()
+  kin = closure(
+    name,
+    one => everyone.filter(
+      other => lineage(draft, one).any(ancestor => lineage(draft, other).has(ancestor))
+    ),
+  )
+  everyone.filter(other => kin.has(other))[0]
+}
+
+fn with_needs(draft: Dossier, feature: Text) -> List<Text> {
+  closure(feature, name => draft.features[name].needs)
+}
+
+fn age(draft: Dossier, test: Test) -> Int {
+  draft.revisions.reversed().find_where(revision => revision.name == test.revision)
+    else panic("listed")
+}
+
+fn counts(draft: Dossier, families: Map<Text, Text>, index: Int) -> Bool {
+  test = draft.tests[index]
+  watched = with_needs(draft, test.feature)
+    .filter(name => name == test.feature or draft.criteria.needed_changes_outdate)
+  for later in draft.revisions.last_items(age(draft, test)) {
+    if later.changes.any(name => watched.has(name)) { return false }
+  }
+
+  for other_index, other in draft.tests {
+    is_rerun =
+      (other.feature, other.sender, other.receiver) == (test.feature, test.sender, test.receiver)
+    if is_rerun and (-age(draft, other), other_index) > (-age(draft, test), index) { return false }
+  }
+
+  families[test.sender] != families[test.receiver]
+}
+
+fn is_essential(draft: Dossier, feature: Text) -> Bool {
+  draft.features.any((name, it) => not it.is_optional and with_needs(draft, name).has(feature))
+}
+
+fn check_against_model(draft: Dossier, report: Report) {
+  families = Map.of(draft.implementations.keys(), name => (name, family(draft, name)))
+  for name, expected in families { expect report.families[name] == expected }
+
+  var counted = List<Test>(), discarded = List<Int>()
+  for index, test in draft.tests {
+    if counts(draft, families, index) { counted.push(test) } else { discarded.push(index + 1) }
+  }
+
+  expect report.discarded.map(it => it.number) == discarded
+
+  var lacking = List<Text>()
+  for name, _ in draft.features {
+    passes = counted.filter(test => test.feature == name and test.outcome == :passed)
+    senders = Set.of(passes.map(test => families[test.sender]))
+    receivers = Set.of(passes.map(test => families[test.receiver]))
+    quorum = if is_essential(draft, name) {
+      draft.criteria.mandatory
+    } else {
+      draft.criteria.optional
+    }
+
+    if senders.size < quorum.senders or receivers.size < quorum.receivers { lacking.push(name) }
+
+    support = report.features[name].support
+    expect (support.passes, support.senders, support.receivers) == (passes, senders, receivers)
+    expect support.failures
+      == counted.filter(test => test.feature == name and test.outcome == :failed)
+    expect report.features[name].quorum == quorum
+  }
+
+  unready =
+    draft.features.keys().filter(name => with_needs(draft, name).any(need => lacking.has(need)))
+  expect report.features.filter((_, finding) => not finding.is_ready).keys() == unready
+  expect report.is_ready == unready.is_empty()
+  expect report.cut.features == unready.filter(name => not is_essential(draft, name))
+}
+
+// Makes the cut as a chair would. The review refuses the result if anything needs a cut feature.
+fn check_cut(draft: Dossier, report: Report) {
+  cut = report.cut.features
+  expect cut.all(name => draft.features[name].is_optional)
+
+  var smaller = copy draft
+  smaller.features.retain((name, _) => not cut.has(name))
+  smaller.tests.retain(test => not cut.has(test.feature))
+  for edit revision in smaller.revisions { revision.changes.retain(name => not cut.has(name)) }
+  for name in draft.implementations.keys() {
+    smaller.implementations[name].cannot_send = []
+    smaller.implementations[name].cannot_receive = []
+  }
+
+  expect report.cut.leaves_ready == (not smaller.features.is_empty() and review(smaller).is_ready)
+}
+
+fn could_run(draft: Dossier, feature: Text, sender: Text, receiver: Text) -> Bool {
+  not draft.implementations[sender].cannot_send.has(feature)
+    and not draft.implementations[receiver].cannot_receive.has(feature)
+}
+
+// Searches every set of tests, for the least that a feature could lack and the fewest tests that
+// get there. A set of families is a bit mask.
+fn best_plan(draft: Dossier, report: Report, feature: Text) -> (Int, Int) {
+  teams = draft.implementations.keys()
+  bit = Map.of(teams, name => (name, 1 << (teams.find(report.families[name]) else panic("listed"))))
+  finding = report.features[feature]
+  start = (
+    finding.support.senders.keys().sum(name => bit[name]),
+    finding.support.receivers.keys().sum(name => bit[name]),
+  )
+
+  var fewest = Map.of_pairs([(start, 0)]), done = 0
+  while done < fewest.size {
+    (senders, receivers) = copy fewest.key_at(done)
+    steps = fewest.value_at(done) + 1
+    for sender in teams {
+      for receiver in teams {
+        if bit[sender] != bit[receiver] and could_run(draft, feature, sender, receiver) {
+          _ = fewest.get_or_insert((senders | bit[sender], receivers | bit[receiver]), steps)
+        }
+      }
+    }
+
+    done += 1
+  }
+
+  fewest
+    .map(
+      ((senders, receivers), steps) => (
+        lack(finding.quorum.senders, senders) + lack(finding.quorum.receivers, receivers),
+        steps,
+      )
+    )
+    .sorted()[0]
+}
+
+fn lack(quorum: Int, mask: Int) -> Int { max(quorum - Int(u64(mask).count_ones()), 0) }
+
+// Runs the plan as the teams would, and supposes that every test passes.
+fn check_plan(draft: Dossier, report: Report) {
+  var tested = copy draft
+  for pairing in report.plan.pairings {
+    for feature, _ in pairing.features {
+      expect could_run(draft, feature, pairing.sender, pairing.receiver)
+      tested.tests.push(Test {
+        feature,
+        sender: pairing.sender,
+        receiver: pairing.receiver,
+        revision: report.revision,
+        outcome: :passed,
+      })
+    }
+  }
+
+  after = review(tested)
+  expect after.plan.pairings.is_empty() and after.plan.shortfalls == report.plan.shortfalls
+  expect after.is_ready == report.plan.shortfalls.is_empty()
+
+  for feature, _ in draft.features {
+    lacking = report.plan.shortfalls
+      .filter(it => it.feature == feature)
+      .sum(it => it.senders + it.receivers)
+    proposed = report.plan.pairings.count(pairing => pairing.features.has(feature))
+    expect (lacking, proposed) == best_plan(draft, report, feature)
+  }
+}
+
+fn check_everything(draft: Dossier) -> Report {
+  report = review(draft)
+  check_against_model(draft, report)
+  check_cut(draft, report)
+  check_plan(draft, report)
+  report
+}
+
+test "a review agrees with the model, and its cut and its plan do what they say" (seed: u64) {
+  _ = check_everything(random_dossier(seed))
+}
+
+test "so do these fixed dossiers, which include each kind of result" {
+  set_time_limit(120s)
+  reports = List.filled_by(500, seed => check_everything(random_dossier(u64(seed))))
+  expect reports.count(report => report.is_ready) >= 10
+  expect reports.count(report => not report.is_ready and report.cut.leaves_ready) >= 10
+  expect reports.count(report => not report.is_ready and report.plan.shortfalls.is_empty()) >= 10
+  expect reports.count(report => not report.plan.shortfalls.is_empty()) >= 10
+}
