@@ -1,0 +1,77 @@
+#!/usr/bin/env python3
+"""Runs the built program, $PROGRAM, on dossiers far larger than a working group's."""
+import json
+import os
+import subprocess
+import time
+
+
+def review(title, features, implementations, tests, codebases=None, changes=()):
+    dossier = {
+        "draft": title,
+        "revisions": [{"name": "00"}, {"name": "01", "changes": list(changes)}],
+        "features": features,
+        "implementations": implementations,
+        "codebases": codebases or {},
+        "tests": tests,
+    }
+    with open("dossier.json", "w") as file:
+        json.dump(dossier, file)
+
+    command = [os.environ["PROGRAM"], "dossier.json"]
+    started = time.monotonic()
+    text = subprocess.run(command, capture_output=True, text=True, timeout=120)
+    print(f"{title}: {time.monotonic() - started:.2f} s")
+    data = subprocess.run(command + ["--json"], capture_output=True, text=True, timeout=120)
+    assert text.stderr == data.stderr == "", text.stderr + data.stderr
+
+    report = json.loads(data.stdout)
+    verdict, exit_code = ("ready", 0) if report["is_ready"] else ("unready", 1)
+    assert text.returncode == data.returncode == exit_code
+    assert text.stdout.startswith(f"{title}, revision 01: {verdict}\n")
+    return report
+
+
+def passed(feature, sender, receiver):
+    return {
+        "feature": feature,
+        "sender": sender,
+        "receiver": receiver,
+        "revision": "00",
+        "outcome": "passed",
+    }
+
+
+def many_tests():
+    features = {f"f{n}": {} for n in range(250)}
+    teams = {f"i{n}": {} for n in range(30)}
+    tests = [passed(f, a, b) for f in features for a in teams for b in teams]
+    report = review("many tests", features, teams, tests)
+    assert report["is_ready"]
+    assert len(report["discarded"]) == 250 * 30  # Those of an implementation with itself.
+
+
+def many_gaps():
+    features = {f"f{n}": {} for n in range(500)}
+    report = review("many gaps", features, {f"i{n}": {} for n in range(100)}, [])
+    assert sum(len(pairing["features"]) for pairing in report["plan"]["pairings"]) == 2 * 500
+    assert report["plan"]["shortfalls"] == []
+
+
+def long_chains():
+    length = 50_000
+    features = {f"f{n}": {"optional": True, "needs": [f"f{n + 1}"]} for n in range(length)}
+    features[f"f{length}"] = {"optional": True}
+    codebases = {f"c{n}": {"ancestors": [f"c{n + 1}"]} for n in range(length)}
+    codebases[f"c{length}"] = {}
+    teams = {"a": {"ancestors": ["c0"]}, "b": {"ancestors": [f"c{length}"]}, "c": {}}
+    tests = [passed("f0", "a", "c")]
+    report = review("long chains", features, teams, tests, codebases, changes=[f"f{length}"])
+    assert report["families"]["b"] == "a"
+    assert report["discarded"][0]["reason"] == "need_changed"
+    assert len(report["cut"]["features"]) == length + 1
+
+
+many_tests()
+many_gaps()
+long_chains()
