@@ -83,6 +83,8 @@ pub fn Dossier.from_json(source: [u8]) -> Dossier fails Problem {
 
 // Fails with the first problem that it finds.
 pub fn Dossier.validate(self) fails Problem {
+  claim if succeeds { @lists_all_ancestors() }
+
   if @revisions.is_empty() { fail :no_revisions }
   if @features.is_empty() { fail :no_features }
 
@@ -122,7 +124,18 @@ fn Dossier.check_features(self, names: [Text], place: Str) fails Problem {
   }
 }
 
+internal spec fn Dossier.lists_all_ancestors(self) -> Bool {
+  (every _, implementation in @implementations { @lists(implementation.ancestors) })
+    and every _, codebase in @codebases { @lists(codebase.ancestors) }
+}
+
+spec fn Dossier.lists(self, ancestors: [Text]) -> Bool {
+  every name in ancestors { @implementations.has(name) or @codebases.has(name) }
+}
+
 fn Dossier.check_ancestors(self, names: [Text], place: Str) fails Problem {
+  claim succeeds == @lists(names)
+
   for name in names {
     if not @implementations.has(name) and not @codebases.has(name) {
       fail :unknown(:ancestor, name, place)

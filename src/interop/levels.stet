@@ -22,6 +22,9 @@ pub fn Levels.is_marked(self, name: Str) -> Bool { @of(name) > 0 }
 
 // Raises levels just enough that no link leads to a lower level than it starts from.
 pub fn Levels.spread(edit self, links: [Link]) {
+  claim every name: Text { @of(name) >= (old self).of(name) }
+  claim every link in links { @of(link.from) <= @of(link.to) }
+
   successors = successors_by_name(links)
 
   // The highest levels are taken first, so that no name is raised twice.
@@ -29,9 +32,19 @@ pub fn Levels.spread(edit self, links: [Link]) {
   pending.sort_by(name => @of(name))
 
   while pending.pop() is some(from) {
+    invariant every name: Text { @of(name) >= (old self).of(name) }
+    invariant every link in links { @of(link.from) <= @of(link.to) or pending.has(link.from) }
+
     targets = successors.get(from) else continue
     level = @of(from)
-    for to in targets {
+    for at, to in targets {
+      invariant @of(from) == level
+      invariant every name: Text { @of(name) >= (old self).of(name) }
+      invariant every done in targets[..at] { level <= @of(done) }
+      invariant every link in links {
+        @of(link.from) <= @of(link.to) or pending.has(link.from) or link.from == from
+      }
+
       if @of(to) < level {
         @by_name[to] = level
         pending.push(to)
@@ -41,6 +54,8 @@ pub fn Levels.spread(edit self, links: [Link]) {
 }
 
 fn successors_by_name(links: [Link]) -> Map<Text, List<Text>> {
+  claim every link in links { result.has(link.from) and result[link.from].has(link.to) }
+
   var successors = Map<Text, List<Text>>()
   for link in links { successors.get_or_insert(link.from, []).push(link.to) }
   successors
