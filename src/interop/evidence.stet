@@ -1,7 +1,8 @@
 // Decides which tests count.
 
-import ./dossier { Dossier, Test }
-import ./levels { Levels, Link }
+import ./dossier { Dossier, Revision, Test }
+import ./levels { Levels }
+import ./promises
 
 // Each of the dossier's tests is either current or discarded.
 pub data Evidence {
@@ -22,11 +23,15 @@ pub table Reason | description: Str {
 }
 
 pub fn sift(dossier: Dossier, family_of: Map<Text, Text>) -> Evidence {
+  claim every test in result.current { promises.may_count(dossier, family_of, test) }
+
   history = History.of(dossier)
   newest = newest_tests(dossier.tests, history)
 
   var current = List<Test>(), discarded = List<Discarded>()
   for index, test in dossier.tests {
+    invariant every kept in current { promises.may_count(dossier, family_of, kept) }
+
     match objection(test, history, family_of, is_newest: newest[subject(test)] == index) {
       some(reason) => discarded.push(Discarded { number: index + 1, test, reason })
       none => current.push(test)
@@ -53,15 +58,45 @@ type History {
 }
 
 fn History.of(dossier: Dossier) -> History {
-  var positions = Map<Text, Int>(), own_change = Levels.new()
-  for position, revision in dossier.revisions {
-    _ = positions.get_or_insert(revision.name, position)
-    for feature in revision.changes { own_change.raise(feature, position) }
-  }
-
+  own_change = last_changes(dossier.revisions)
   var needed_change = copy own_change
   if dossier.criteria.needed_changes_outdate { needed_change.spread(dossier.links_to_dependents()) }
-  History { positions, own_change, needed_change }
+  History { positions: positions(dossier.revisions), own_change, needed_change }
+}
+
+fn positions(revisions: [Revision]) -> Map<Text, Int> {
+  claim every at, revision in revisions { found_by(result, revision.name, at) }
+
+  var found = Map<Text, Int>()
+  for position, revision in revisions {
+    invariant every at in 0..position { found_by(found, revisions[at].name, at) }
+    invariant every _, at in found { at < position }
+
+    _ = found.get_or_insert(revision.name, position)
+  }
+
+  found
+}
+
+spec fn found_by(found: Map<Text, Int>, name: Text, at: Int) -> Bool {
+  found.has(name) and found[name] <= at
+}
+
+fn last_changes(revisions: [Revision]) -> Levels {
+  claim every at, revision in revisions { reaches(result, revision.changes, at) }
+
+  var changed = Levels.new()
+  for position, revision in revisions {
+    invariant every at in 0..position { reaches(changed, revisions[at].changes, at) }
+
+    changed.raise_all(revision.changes, position)
+  }
+
+  changed
+}
+
+spec fn reaches(changed: Levels, features: [Text], at: Int) -> Bool {
+  every feature in features { changed.of(feature) >= at }
 }
 
 // What a test is about. Only one result for each subject counts.

@@ -15,6 +15,13 @@ pub fn Levels.raise(edit self, name: Str, level: Int) {
   if @of(name) < level { @by_name[name] = level }
 }
 
+pub fn Levels.raise_all(edit self, names: [Text], level: Int) {
+  claim every name in names { @of(name) >= level }
+  claim every name: Text { @of(name) >= (old self).of(name) }
+
+  for name in names { @raise(name, level) }
+}
+
 // Where all that matters is yes or no, a name is marked by raising it above 0.
 pub fn Levels.mark(edit self, name: Str) { @raise(name, 1) }
 
