@@ -10,6 +10,14 @@ pub data Cut {
 // Cuts each unready feature that isn't essential. Whatever needs one of those is unready too, and
 // can't be essential, so it's cut as well.
 pub fn propose(findings: Map<Text, Finding>) -> Cut {
+  claim every name: Text {
+    result.features.has(name) == (findings.has(name) and should_cut(findings[name]))
+  }
+
+  claim if result.leaves_ready {
+    every _, finding in findings { finding.is_ready or should_cut(finding) }
+  }
+
   Cut {
     features: findings.filter((_, finding) => should_cut(finding)).keys(),
     leaves_ready: findings.any((_, finding) => finding.is_ready)

@@ -145,6 +145,10 @@ fn Dossier.check_ancestors(self, names: [Text], place: Str) fails Problem {
 
 // A link from each feature to each one that needs it.
 internal fn Dossier.links_to_dependents(self) -> List<Link> {
+  claim every name, feature in @features {
+    every need in feature.needs { result.has(Link { from: need, to: name }) }
+  }
+
   var links = List<Link>()
   for name, feature in @features {
     for need in feature.needs { links.push(Link { from: need, to: name }) }
@@ -155,5 +159,9 @@ internal fn Dossier.links_to_dependents(self) -> List<Link> {
 
 // A link from each feature to each one that it needs.
 internal fn Dossier.links_to_needs(self) -> List<Link> {
+  claim every name, feature in @features {
+    every need in feature.needs { result.has(Link { from: name, to: need }) }
+  }
+
   @links_to_dependents().map(link => Link { from: link.to, to: link.from })
 }

@@ -6,26 +6,27 @@ pub module
 import json { Json }
 import ./ancestry
 import ./cuts
-import ./dossier
+import ./dossier as input
 import ./evidence
 import ./gaps
 import ./plans
+import ./promises
 import ./readiness
 
-pub type Kind = dossier.Kind
+pub type Kind = input.Kind
 
-pub type Count = dossier.Count
+pub type Count = input.Count
 
-pub type Dossier = dossier.Dossier
-pub type Revision = dossier.Revision
-pub type Feature = dossier.Feature
-pub type Implementation = dossier.Implementation
-pub type Codebase = dossier.Codebase
-pub type Test = dossier.Test
-pub type Outcome = dossier.Outcome
-pub type Criteria = dossier.Criteria
-pub type Quorum = dossier.Quorum
-pub type Problem = dossier.Problem
+pub type Dossier = input.Dossier
+pub type Revision = input.Revision
+pub type Feature = input.Feature
+pub type Implementation = input.Implementation
+pub type Codebase = input.Codebase
+pub type Test = input.Test
+pub type Outcome = input.Outcome
+pub type Criteria = input.Criteria
+pub type Quorum = input.Quorum
+pub type Problem = input.Problem
 pub type Finding = readiness.Finding
 pub type Support = readiness.Support
 pub type Cut = cuts.Cut
@@ -50,18 +51,58 @@ pub data Report {
 pub Report is Json
 
 // Reviews the dossier's last revision.
-pub fn review(draft: Dossier) -> Report fails Problem {
-  draft.validate()
-  families = ancestry.families(draft)
-  sifted = evidence.sift(draft, families)
-  features = readiness.findings(draft, families, sifted.current)
+pub fn review(dossier: Dossier) -> Report fails Problem {
+  // Relatives count as one, and only their current passes with other families count.
+  claim if succeeds { promises.joins_relatives(dossier, result.families) }
+  claim if succeeds {
+    every name, finding in result.features {
+      promises.is_earned(finding.support, name, dossier.tests, result.families)
+        and every test in finding.support.passes {
+          promises.may_count(dossier, result.families, test)
+        }
+    }
+  }
+
+  // Nothing is ready without its quorum.
+  claim if succeeds { promises.is_ready_only_with_quorum(dossier, result.features) }
+  claim if succeeds { promises.finds_essentials(dossier, result.features) }
+  claim if succeeds {
+    result.is_ready == every _, finding in result.features { finding.is_ready }
+  }
+
+  // A cut leaves a draft that's whole.
+  claim if succeeds { promises.is_safe_cut(dossier, result.cut.features) }
+  claim if succeeds and result.cut.leaves_ready {
+    every name, finding in result.features { finding.is_ready or result.cut.features.has(name) }
+  }
+
+  // Whatever the criteria, a feature never advances unless it has worked as it's now written.
+  claim if succeeds and result.is_ready {
+    every name, _ in dossier.features {
+      any test in dossier.tests {
+        test.feature == name
+          and test.outcome == :passed
+          and promises.may_count(dossier, result.families, test)
+      }
+    }
+  }
+
+  // And no feature that could advance is offered up.
+  claim if succeeds {
+    every name in result.cut.features { not result.features[name].is_ready }
+  }
+
+  dossier.validate()
+  families = ancestry.families(dossier)
+  sifted = evidence.sift(dossier, families)
+  features = readiness.findings(dossier, families, sifted.current)
 
   Report {
-    draft: draft.draft,
-    revision: draft.revisions[draft.revisions.size - 1].name,
+    draft: dossier.draft,
+    revision: dossier.revisions[dossier.revisions.size - 1].name,
     is_ready: features.all((_, finding) => finding.is_ready),
     cut: cuts.propose(features),
-    plan: plans.propose(draft, families, features, sifted.newest),
+    plan: plans.propose(dossier, families, features, sifted.newest),
     features,
     families,
     discarded: sifted.discarded,

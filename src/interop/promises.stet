@@ -1,7 +1,8 @@
 // The rules that a review keeps, in terms of what the chair wrote. They're only for claims, and
 // share no code with the review.
 
-import ./dossier { Dossier, Test }
+import ./dossier { Dossier, Quorum, Test }
+import ./readiness { Finding, Support }
 
 spec fn same_family(families: Map<Text, Text>, one: Text, other: Text) -> Bool {
   families.has(one) and families.get(one) == families.get(other)
@@ -33,4 +34,72 @@ pub spec fn may_count(dossier: Dossier, families: Map<Text, Text>, test: Test) -
   dossier.tests.has(test)
     and is_up_to_date(dossier, test)
     and families.get(test.sender) != families.get(test.receiver)
+}
+
+// A feature's passes are passes of that feature, from among these tests, and each family that's
+// credited with a role took it in one of them.
+pub spec fn is_earned(
+  support: Support,
+  feature: Text,
+  tests: [Test],
+  families: Map<Text, Text>,
+) -> Bool {
+  (every test in support.passes {
+    tests.has(test) and test.feature == feature and test.outcome == :passed
+  })
+    and (every family in support.senders {
+      any test in support.passes { families.get(test.sender) == family }
+    })
+    and every family in support.receivers {
+      any test in support.passes { families.get(test.receiver) == family }
+    }
+}
+
+spec fn has_quorum(support: Support, quorum: Quorum) -> Bool {
+  support.senders.size >= quorum.senders and support.receivers.size >= quorum.receivers
+}
+
+// Every feature has a finding. One that's called ready has enough senders and receivers, and all
+// that it needs is ready.
+pub spec fn is_ready_only_with_quorum(dossier: Dossier, findings: Map<Text, Finding>) -> Bool {
+  every name, feature in dossier.features {
+    findings.has(name)
+      and if findings[name].is_ready {
+        has_quorum(
+          findings[name].support,
+          if findings[name].is_essential {
+            dossier.criteria.mandatory
+          } else {
+            dossier.criteria.optional
+          },
+        )
+          and every need in feature.needs {
+            if findings.has(need) { findings[need].is_ready }
+          }
+      }
+  }
+}
+
+// Mandatory features are essential, and so is all that an essential feature needs.
+pub spec fn finds_essentials(dossier: Dossier, findings: Map<Text, Finding>) -> Bool {
+  every name, feature in dossier.features {
+    findings.has(name)
+      and (feature.is_optional or findings[name].is_essential)
+      and if findings[name].is_essential {
+        every need in feature.needs {
+          if findings.has(need) { findings[need].is_essential }
+        }
+      }
+  }
+}
+
+// No mandatory feature is cut, and nor is anything that a remaining feature needs.
+pub spec fn is_safe_cut(dossier: Dossier, cut: [Text]) -> Bool {
+  every name, feature in dossier.features {
+    if cut.has(name) {
+      feature.is_optional
+    } else {
+      every need in feature.needs { not cut.has(need) }
+    }
+  }
 }

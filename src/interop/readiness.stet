@@ -2,6 +2,7 @@
 
 import ./dossier { Dossier, Quorum, Test }
 import ./levels { Levels }
+import ./promises
 
 pub data Finding {
   is_ready: Bool,      // It meets its quorum, and all that it needs is ready.
@@ -40,18 +41,27 @@ pub fn findings(
   family_of: Map<Text, Text>,
   current: [Test],
 ) -> Map<Text, Finding> {
-  supports = tally(dossier, family_of, current)
-  essential = essential_features(dossier)
-
-  var unready = Levels.new()
-  for name, support in supports {
-    if not support.meets(quorum_for(dossier, essential.is_marked(name))) { unready.mark(name) }
+  claim every name, finding in result {
+    promises.is_earned(finding.support, name, current, family_of)
   }
 
-  unready.spread(dossier.links_to_dependents())
+  claim promises.is_ready_only_with_quorum(dossier, result)
+  claim promises.finds_essentials(dossier, result)
+
+  supports = tally(dossier, family_of, current)
+  essential = essential_features(dossier)
+  unready = unready_features(dossier, supports, essential)
 
   var found = Map<Text, Finding>()
   for name, feature in dossier.features {
+    invariant every done, _ in dossier.features { _rest.has(done) or found.has(done) }
+    invariant every done, finding in found {
+      finding.is_ready == not unready.is_marked(done)
+        and finding.is_essential == essential.is_marked(done)
+        and supports.has(done)
+        and identical(finding.support, supports[done])
+    }
+
     found[name] = Finding {
       is_ready: not unready.is_marked(name),
       is_essential: essential.is_marked(name),
@@ -65,6 +75,8 @@ pub fn findings(
 }
 
 fn tally(dossier: Dossier, family_of: Map<Text, Text>, current: [Test]) -> Map<Text, Support> {
+  claim every name, support in result { promises.is_earned(support, name, current, family_of) }
+
   var supports = Map<Text, Support>()
   for name, _ in dossier.features { supports[name] = Support {} }
   for test in current { supports[test.feature].add(test, family_of) }
@@ -72,6 +84,13 @@ fn tally(dossier: Dossier, family_of: Map<Text, Text>, current: [Test]) -> Map<T
 }
 
 fn essential_features(dossier: Dossier) -> Levels {
+  claim every name, feature in dossier.features { feature.is_optional or result.is_marked(name) }
+  claim every name, feature in dossier.features {
+    every need in feature.needs {
+      if result.is_marked(name) { result.is_marked(need) }
+    }
+  }
+
   var essential = Levels.new()
   for name, feature in dossier.features {
     if not feature.is_optional { essential.mark(name) }
@@ -79,6 +98,26 @@ fn essential_features(dossier: Dossier) -> Levels {
 
   essential.spread(dossier.links_to_needs())
   essential
+}
+
+fn unready_features(dossier: Dossier, supports: Map<Text, Support>, essential: Levels) -> Levels {
+  claim every name, support in supports {
+    result.is_marked(name) or support.meets(quorum_for(dossier, essential.is_marked(name)))
+  }
+
+  claim every name, feature in dossier.features {
+    every need in feature.needs {
+      if result.is_marked(need) { result.is_marked(name) }
+    }
+  }
+
+  var unready = Levels.new()
+  for name, support in supports {
+    if not support.meets(quorum_for(dossier, essential.is_marked(name))) { unready.mark(name) }
+  }
+
+  unready.spread(dossier.links_to_dependents())
+  unready
 }
 
 fn quorum_for(dossier: Dossier, is_essential: Bool) -> Quorum {
