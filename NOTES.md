@@ -21,3 +21,20 @@
 4. A draft is never called ready while a feature lacks independent senders or receivers.
 5. If the proposed tests pass, every gap that the listed implementations can close is closed.
 6. A misspelled name is refused. It never makes the evidence look better than it is.
+
+## Other rules
+
+- Families chain: if A shares code with B, and B with C, all three count as one.
+- Features may need each other, and teams may have borrowed from each other. Cycles are accepted.
+- Of one pair's results for a feature in one direction, the one at the newest revision stands. At
+  the same revision, the one listed last does. So a failure can withdraw a pass, and a pass a failure.
+- A test supports only its own feature, and not the features that it needs.
+- A test still counts if its implementation now says `cannot_send` or `cannot_receive`.
+- A draft with no features or no revisions is refused, and a cut of every feature doesn't leave a
+  ready draft. Each number in the criteria is at least 1.
+- A cut is proposed even if the draft would stay unready, and the report says so. Tests are proposed
+  for the features in it too, so that the group can choose.
+- Fewer tests come before likelier ones. A pair that failed is proposed again if that saves a test,
+  and is marked as having failed.
+- The pairings that help the most mandatory features, and features that those need, are listed
+  first. The number of pairings isn't minimized, only the number of tests.

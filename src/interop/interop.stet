@@ -1,5 +1,8 @@
 // Decides whether a protocol draft has enough independent, interoperating implementations to
-// advance.
+// advance. Build a Dossier, or read one with `Dossier.from_json`, and pass it to `review`.
+//
+// Implementations that share a code ancestor are a *family*, and count as one. A feature's *quorum*
+// is how many families have to be shown sending it, and how many receiving it.
 
 pub module
 
@@ -13,10 +16,7 @@ import ./plans
 import ./promises
 import ./readiness
 
-pub type Kind = input.Kind
-
-pub type Count = input.Count
-
+// What the chair supplies.
 pub type Dossier = input.Dossier
 pub type Revision = input.Revision
 pub type Feature = input.Feature
@@ -26,7 +26,13 @@ pub type Test = input.Test
 pub type Outcome = input.Outcome
 pub type Criteria = input.Criteria
 pub type Quorum = input.Quorum
+pub type Count = input.Count
+
+// Why it may be refused.
 pub type Problem = input.Problem
+pub type Kind = input.Kind
+
+// The parts of a report.
 pub type Finding = readiness.Finding
 pub type Support = readiness.Support
 pub type Cut = cuts.Cut
