@@ -3,7 +3,8 @@
 
 import random { Rng }
 import ./interop {
-  Codebase, Criteria, Dossier, Feature, Implementation, Quorum, Report, Revision, Test, review,
+  Codebase, Criteria, Discarded, Dossier, Feature, Implementation, Quorum, Reason, Report, Revision,
+  Test, review,
 }
 
 fn pick(edit rng: Rng, names: [Text]) -> Text { names[rng.below(names.size)] }
@@ -83,7 +84,7 @@ fn lineage(draft: Dossier, name: Text) -> List<Text> {
   })
 }
 
-// The first listed of the implementations that count as one with this one.
+// The first listed of the implementations and codebases that count as one with this one.
 fn family(draft: Dossier, name: Text) -> Text {
   everyone = draft.implementations.keys() + draft.codebases.keys()
   kin = closure(
@@ -104,21 +105,28 @@ fn age(draft: Dossier, test: Test) -> Int {
     else panic("listed")
 }
 
-fn counts(draft: Dossier, families: Map<Text, Text>, index: Int) -> Bool {
+fn is_superseded(draft: Dossier, index: Int) -> Bool {
   test = draft.tests[index]
-  watched = with_needs(draft, test.feature)
-    .filter(name => name == test.feature or draft.criteria.needed_changes_outdate)
-  for later in draft.revisions.last_items(age(draft, test)) {
-    if later.changes.any(name => watched.has(name)) { return false }
-  }
-
   for other_index, other in draft.tests {
     is_rerun =
       (other.feature, other.sender, other.receiver) == (test.feature, test.sender, test.receiver)
-    if is_rerun and (-age(draft, other), other_index) > (-age(draft, test), index) { return false }
+    if is_rerun and (-age(draft, other), other_index) > (-age(draft, test), index) { return true }
   }
 
-  families[test.sender] != families[test.receiver]
+  false
+}
+
+// Why a test doesn't count, or none if it does.
+fn reason_against(draft: Dossier, families: Map<Text, Text>, index: Int) -> Reason? {
+  test = draft.tests[index]
+  changed = draft.revisions.last_items(age(draft, test)).flat_map(later => later.changes)
+  needs_changed = with_needs(draft, test.feature).any(name => changed.has(name))
+
+  if changed.has(test.feature) { return :outdated }
+  if needs_changed and draft.criteria.needed_changes_outdate { return :need_changed }
+  if families[test.sender] == families[test.receiver] { return :same_family }
+  if is_superseded(draft, index) { return :superseded }
+  none
 }
 
 fn is_essential(draft: Dossier, feature: Text) -> Bool {
@@ -126,15 +134,22 @@ fn is_essential(draft: Dossier, feature: Text) -> Bool {
 }
 
 fn check_against_model(draft: Dossier, report: Report) {
-  families = Map.of(draft.implementations.keys(), name => (name, family(draft, name)))
-  for name, expected in families { expect report.families[name] == expected }
+  expect (report.draft, report.revision) == (draft.draft, draft.revisions.reversed()[0].name)
+  expect report.features.keys() == draft.features.keys()
 
-  var counted = List<Test>(), discarded = List<Int>()
+  everyone = draft.implementations.keys() + draft.codebases.keys()
+  families = Map.of(everyone, name => (name, family(draft, name)))
+  expect report.families == families
+
+  var counted = List<Test>(), discarded = List<Discarded>()
   for index, test in draft.tests {
-    if counts(draft, families, index) { counted.push(test) } else { discarded.push(index + 1) }
+    match reason_against(draft, families, index) {
+      some(reason) => discarded.push(Discarded { number: index + 1, test, reason })
+      none => counted.push(test)
+    }
   }
 
-  expect report.discarded.map(it => it.number) == discarded
+  expect report.discarded == discarded
 
   var lacking = List<Text>()
   for name, _ in draft.features {
@@ -154,11 +169,16 @@ fn check_against_model(draft: Dossier, report: Report) {
     expect support.failures
       == counted.filter(test => test.feature == name and test.outcome == :failed)
     expect report.features[name].quorum == quorum
+    expect report.features[name].is_essential == is_essential(draft, name)
   }
 
   unready =
     draft.features.keys().filter(name => with_needs(draft, name).any(need => lacking.has(need)))
   expect report.features.filter((_, finding) => not finding.is_ready).keys() == unready
+  for name, feature in draft.features {
+    expect report.features[name].unready_needs == feature.needs.filter(need => unready.has(need))
+  }
+
   expect report.is_ready == unready.is_empty()
   expect report.cut.features == unready.filter(name => not is_essential(draft, name))
 }
@@ -271,4 +291,8 @@ test "so do these fixed dossiers, which include each kind of result" {
   expect reports.count(report => not report.is_ready and report.cut.leaves_ready) >= 10
   expect reports.count(report => not report.is_ready and report.plan.shortfalls.is_empty()) >= 10
   expect reports.count(report => not report.plan.shortfalls.is_empty()) >= 10
+  expect reports.count(report => report.features.any((_, it) => it.unready_needs.size > 0)) >= 10
+  for reason in Reason.all {
+    expect reports.count(report => report.discarded.any(it => it.reason == reason)) >= 10
+  }
 }
