@@ -3,8 +3,8 @@
 
 import random { Rng }
 import ./interop {
-  Codebase, Criteria, Discarded, Dossier, Feature, Implementation, Quorum, Reason, Report, Revision,
-  Test, review,
+  Codebase, Criteria, Discarded, Dossier, Feature, Implementation, Prospect, Quorum, Reason, Report,
+  Revision, Test, review,
 }
 
 fn pick(edit rng: Rng, names: [Text]) -> Text { names[rng.below(names.size)] }
@@ -205,6 +205,45 @@ fn could_run(draft: Dossier, feature: Text, sender: Text, receiver: Text) -> Boo
     and not draft.implementations[receiver].cannot_receive.has(feature)
 }
 
+// Each pair's newest result for a feature, whether or not it counts.
+fn last_results(draft: Dossier, feature: Text) -> List<Test> {
+  var results = List<Test>()
+  for index, test in draft.tests {
+    if test.feature == feature and not is_superseded(draft, index) { results.push(test) }
+  }
+
+  results
+}
+
+fn prospect(results: [Test], sender: Text, receiver: Text) -> Prospect {
+  if results.first_where(it => it.sender == sender and it.receiver == receiver) is some(last) {
+    return if last.outcome == :passed { :passed_before } else { :failed_before }
+  }
+
+  has_sent = results.any(it => it.outcome == :passed and it.sender == sender)
+  has_received = results.any(it => it.outcome == :passed and it.receiver == receiver)
+  if has_sent and has_received { return :both_have_passed }
+  if has_sent or has_received { :one_has_passed } else { :untried }
+}
+
+// Each pair is listed once, with true prospects, and before any pair that helps less.
+fn check_pairings(draft: Dossier, report: Report) {
+  pairings = report.plan.pairings
+  expect Set.of(pairings.map(it => (it.sender, it.receiver))).size == pairings.size
+
+  for pairing in pairings {
+    expect not pairing.features.is_empty()
+    for feature, given in pairing.features {
+      expect given == prospect(last_results(draft, feature), pairing.sender, pairing.receiver)
+    }
+  }
+
+  help = pairings.map(
+    it => (it.features.count((name, _) => is_essential(draft, name)), it.features.size)
+  )
+  expect help.reversed().is_sorted()
+}
+
 // Searches every set of tests, for the least that a feature could lack and the fewest tests that
 // get there. A set of families is a bit mask.
 fn best_plan(draft: Dossier, report: Report, feature: Text) -> (Int, Int) {
@@ -277,6 +316,7 @@ fn check_everything(draft: Dossier) -> Report {
   check_against_model(draft, report)
   check_cut(draft, report)
   check_plan(draft, report)
+  check_pairings(draft, report)
   report
 }
 
@@ -294,5 +334,10 @@ test "so do these fixed dossiers, which include each kind of result" {
   expect reports.count(report => report.features.any((_, it) => it.unready_needs.size > 0)) >= 10
   for reason in Reason.all {
     expect reports.count(report => report.discarded.any(it => it.reason == reason)) >= 10
+  }
+
+  pairings = reports.flat_map(report => report.plan.pairings)
+  for kind in Prospect.all {
+    expect pairings.count(pairing => pairing.features.values().has(kind)) >= 10
   }
 }
