@@ -34,7 +34,9 @@
   ready draft. Each number in the criteria is at least 1.
 - A cut is proposed even if the draft would stay unready, and the report says so. Tests are proposed
   for the features in it too, so that the group can choose.
-- Fewer tests come before likelier ones. A pair that failed is proposed again if that saves a test,
-  and is marked as having failed.
+- Fewer tests come before likelier ones. A pair that failed is proposed again only if that saves a
+  test or narrows a gap, and is marked as having failed. After that, a feature's tests have the best
+  prospects in total, where each prospect is one step worse than the one before.
+- Outdated results, and those within a family, still count toward a proposed test's prospect.
 - The pairings that help the most mandatory features, and features that those need, are listed
   first. The number of pairings isn't minimized, only the number of tests.

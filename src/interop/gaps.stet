@@ -1,7 +1,7 @@
 // Chooses the fewest tests that would bring one feature up to its quorum.
 
-import graph
 import ./dossier { Dossier, Outcome, Test }
+import ./matching { Demand, Offer }
 import ./readiness { Finding }
 
 // How likely a proposed test is to pass, best first. Outdated results are still good hints.
@@ -94,17 +94,18 @@ table prospect_of(last: Outcome?, has_sent: Bool, has_received: Bool) -> Prospec
   none          | _     | _     => :one_has_passed
 }
 
-// Narrows the gap as far as the candidates can, and returns the tests that do it. It first takes
-// as many as it can that add both a sender and a receiver, which is what makes them the fewest.
+// Narrows the gap as far as the candidates can, and returns the tests that do it. Trying the best
+// choice first is what makes them the fewest and the likeliest. The gap would close without it.
 pub fn Gap.close(edit self, candidates: [Candidate]) -> List<Proposal> {
-  doubles = candidates.filter(
-    candidate => @senders.wants(candidate.sender.family)
-      and @receivers.wants(candidate.receiver.family)
-  )
-  matched = best_matching(doubles, min(@senders.missing, @receivers.missing))
+  best = @best_choice(candidates).map(position => candidates[position])
+  first = @narrow(best)
+  first + @narrow(candidates)
+}
 
+// Takes each candidate in turn that still adds a family.
+fn Gap.narrow(edit self, candidates: [Candidate]) -> List<Proposal> {
   var proposals = List<Proposal>()
-  for candidate in matched + candidates {
+  for candidate in candidates {
     if @senders.wants(candidate.sender.family) or @receivers.wants(candidate.receiver.family) {
       @senders.fill(candidate.sender.family)
       @receivers.fill(candidate.receiver.family)
@@ -119,38 +120,26 @@ pub fn Gap.close(edit self, candidates: [Candidate]) -> List<Proposal> {
   proposals
 }
 
-// As many tests as possible, up to `wanted`, that repeat no family in a role, with the best
-// prospects. Choosing greedily falls short: after A -> B and B -> A, a third family has no partner
-// left. So this finds a flow from a source, through senders and receivers, to a sink.
-fn best_matching(doubles: [Candidate], wanted: Int) -> List<Candidate> {
+// The positions of the fewest tests that narrow the gap all the way, and of those the likeliest.
+fn Gap.best_choice(self, candidates: [Candidate]) -> List<Int> {
   var senders = Set<Text>(), receivers = Set<Text>()
-  for double in doubles {
-    senders.add(double.sender.family)
-    receivers.add(double.receiver.family)
-  }
+  offers = candidates.map(candidate => Offer {
+    sender: @senders.number(candidate.sender.family, edit senders),
+    receiver: @receivers.number(candidate.receiver.family, edit receivers),
+    prospect: candidate.prospect,
+  })
 
-  first_receiver = senders.size
-  source = first_receiver + receivers.size
-  sink = source + 1
-  var edges = doubles.map(
-    double => (node(senders, double.sender), first_receiver + node(receivers, double.receiver))
-  )
-  for sender in 0..first_receiver { edges.push((source, sender)) }
-  for receiver in first_receiver..source { edges.push((receiver, sink)) }
-
-  var costs = doubles.map(double => u32(Int(double.prospect)))
-  costs.grow_to(edges.size, 0)
-  network = graph.Network.from_edges(sink + 1, edges) else panic("there are under 2^30 pairs")
-  flow = network.min_cost_flow(source, sink, List.filled(edges.size, u32(1)), costs, wanted)
-
-  var chosen = List<Candidate>()
-  for edge, double in doubles {
-    if flow.edge_flows[edge] > 0 { chosen.push(double) }
-  }
-
-  chosen
+  matching.choose(offers, @senders.demand(senders), @receivers.demand(receivers))
 }
 
-fn node(families: Set<Text>, party: Party) -> Int {
-  families.position(party.family) else panic("each double's families were added")
+// A wanted family's place among those seen so far, or none if it isn't wanted.
+fn RoleGap.number(self, family: Str, edit seen: Set<Text>) -> Int? {
+  if not @wants(family) { return none }
+  if seen.position(family) is some(number) { return number }
+  seen.add(family)
+  seen.size - 1
+}
+
+fn RoleGap.demand(self, seen: Set<Text>) -> Demand {
+  Demand { families: seen.size, wanted: min(@missing, seen.size) }
 }

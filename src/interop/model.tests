@@ -244,9 +244,26 @@ fn check_pairings(draft: Dossier, report: Report) {
   expect help.reversed().is_sorted()
 }
 
-// Searches every set of tests, for the least that a feature could lack and the fewest tests that
-// get there. A set of families is a bit mask.
-fn best_plan(draft: Dossier, report: Report, feature: Text) -> (Int, Int) {
+// What a feature's tests cost, in order of importance: how many there are, how many are of pairs
+// that failed, and how far the prospects are from the best.
+type Cost = (Int, Int, Int)
+
+fn with_test(cost: Cost, outlook: Prospect) -> Cost {
+  (cost.0 + 1, cost.1 + if outlook == :failed_before { 1 } else { 0 }, cost.2 + distance(outlook))
+}
+
+table distance(outlook: Prospect) -> Int {
+  :passed_before    => 0
+  :both_have_passed => 1
+  :one_has_passed   => 2
+  :untried          => 3
+  :failed_before    => 4
+}
+
+// Searches every set of tests, for the least that a feature could lack in each role and the least
+// cost that gets there. A set of families is a bit mask. Sets are visited by how few tests reach
+// them, so each has its final cost by then.
+fn best_plan(draft: Dossier, report: Report, feature: Text) -> (Int, Int, Cost) {
   teams = draft.implementations.keys()
   bit = Map.of(teams, name => (name, 1 << (teams.find(report.families[name]) else panic("listed"))))
   finding = report.features[feature]
@@ -255,26 +272,34 @@ fn best_plan(draft: Dossier, report: Report, feature: Text) -> (Int, Int) {
     finding.support.receivers.keys().sum(name => bit[name]),
   )
 
-  var fewest = Map.of_pairs([(start, 0)]), done = 0
-  while done < fewest.size {
-    (senders, receivers) = copy fewest.key_at(done)
-    steps = fewest.value_at(done) + 1
-    for sender in teams {
-      for receiver in teams {
-        if bit[sender] != bit[receiver] and could_run(draft, feature, sender, receiver) {
-          _ = fewest.get_or_insert((senders | bit[sender], receivers | bit[receiver]), steps)
-        }
+  results = last_results(draft, feature)
+  var tests = List<(Int, Int, Prospect)>()
+  for sender in teams {
+    for receiver in teams {
+      if bit[sender] != bit[receiver] and could_run(draft, feature, sender, receiver) {
+        tests.push((bit[sender], bit[receiver], prospect(results, sender, receiver)))
       }
+    }
+  }
+
+  var cheapest = Map.of_pairs([(start, (0, 0, 0))]), done = 0
+  while done < cheapest.size {
+    (senders, receivers) = copy cheapest.key_at(done)
+    for (sender, receiver, outlook) in tests {
+      cost = with_test(cheapest.value_at(done), outlook)
+      edit best = cheapest.get_or_insert((senders | sender, receivers | receiver), cost)
+      if cost < best { best = cost }
     }
 
     done += 1
   }
 
-  fewest
+  cheapest
     .map(
-      ((senders, receivers), steps) => (
-        lack(finding.quorum.senders, senders) + lack(finding.quorum.receivers, receivers),
-        steps,
+      ((senders, receivers), cost) => (
+        lack(finding.quorum.senders, senders),
+        lack(finding.quorum.receivers, receivers),
+        cost,
       )
     )
     .sorted()[0]
@@ -303,11 +328,14 @@ fn check_plan(draft: Dossier, report: Report) {
   expect after.is_ready == report.plan.shortfalls.is_empty()
 
   for feature, _ in draft.features {
-    lacking = report.plan.shortfalls
-      .filter(it => it.feature == feature)
-      .sum(it => it.senders + it.receivers)
-    proposed = report.plan.pairings.count(pairing => pairing.features.has(feature))
-    expect (lacking, proposed) == best_plan(draft, report, feature)
+    var cost: Cost = (0, 0, 0)
+    for pairing in report.plan.pairings {
+      if pairing.features.get(feature) is some(outlook) { cost = with_test(cost, outlook) }
+    }
+
+    lacking = report.plan.shortfalls.filter(it => it.feature == feature)
+    expect (lacking.sum(it => it.senders), lacking.sum(it => it.receivers), cost)
+      == best_plan(draft, report, feature)
   }
 }
 
@@ -340,4 +368,42 @@ test "so do these fixed dossiers, which include each kind of result" {
   for kind in Prospect.all {
     expect pairings.count(pairing => pairing.features.values().has(kind)) >= 10
   }
+}
+
+// The dossiers above seldom leave much to choose between. These have one feature, no forks, and
+// results that are mostly outdated or failures.
+fn with_many_choices(seed: u64) -> Dossier {
+  var rng = random.new(seed)
+  teams = List.filled_by(3 + rng.below(3), n => "i{n}")
+
+  Dossier {
+    draft: "choices",
+    revisions: [Revision { name: "old" }, Revision { name: "new", changes: ["f"] }],
+    features: Map.of_pairs([("f", Feature {})]),
+    implementations: Map.of(
+      teams,
+      name => (
+        name,
+        Implementation {
+          cannot_send: some_of(edit rng, ["f"], 8),
+          cannot_receive: some_of(edit rng, ["f"], 8),
+        },
+      ),
+    ),
+    tests: List.filled_by(rng.below(20), _ => Test {
+      feature: "f",
+      sender: pick(edit rng, teams),
+      receiver: pick(edit rng, teams),
+      revision: if rng.below(5) == 0 { "new" } else { "old" },
+      outcome: if rng.below(2) == 0 { :failed } else { :passed },
+    }),
+    criteria: Criteria {
+      mandatory: Quorum { senders: 1 + rng.below(4), receivers: 1 + rng.below(4) },
+    },
+  }
+}
+
+test "no other plan is shorter, or as short and likelier" {
+  set_time_limit(120s)
+  for seed in 0..1000 { _ = check_everything(with_many_choices(u64(seed))) }
 }

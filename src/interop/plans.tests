@@ -39,6 +39,35 @@ test "a pair that failed is proposed when there's no other" {
   expect proposed(draft) == ["b>a hello failed_before"]
 }
 
+// Three unrelated implementations, whose results are all outdated.
+fn three_teams(tests: [Test], quorum: Quorum) -> Dossier {
+  var draft = Dossier { ..sample(), tests: tests.map(test => Test { ..test, revision: "00" }) }
+  draft.implementations.retain((name, _) => name < "d")
+  draft.revisions[1].changes = ["hello"]
+  draft.criteria.mandatory = quorum
+  draft
+}
+
+test "a pair that failed isn't proposed for the sake of one that passed" {
+  draft = three_teams([failure("a", "c"), pass("c", "b")], Quorum { senders: 3, receivers: 3 })
+  expect proposed(draft).sorted()
+    == ["a>b hello one_has_passed", "b>c hello untried", "c>a hello one_has_passed"]
+}
+
+test "a pair that failed is proposed if that saves a test" {
+  // c>b and a>d would add the same two families as c>d.
+  var draft = Dossier { ..sample(), tests: [pass("a", "b"), failure("c", "d")] }
+  for name in ["b", "d"] { draft.implementations[name].cannot_send = ["hello"] }
+  for name in ["a", "c"] { draft.implementations[name].cannot_receive = ["hello"] }
+  expect proposed(draft) == ["c>d hello failed_before"]
+}
+
+test "a test that adds only a sender is chosen together with the others" {
+  tests = proposed(three_teams([pass("a", "c")], Quorum { senders: 3, receivers: 2 }))
+  expect tests.size == 3
+  expect tests.has("a>c hello passed_before") and tests.has("b>c hello one_has_passed")
+}
+
 test "three families meet a quorum of three in three tests" {
   var draft = sample()
   draft.implementations["d"].ancestors = ["a"]
