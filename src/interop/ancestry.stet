@@ -7,7 +7,7 @@ import ./promises
 // The family of each implementation and codebase, which is named after its first listed member.
 // If A shares code with B, and B with C, all three are one family.
 pub fn families(dossier: Dossier) -> Map<Text, Text> {
-  proved require dossier.lists_all_ancestors()
+  proved require promises.is_valid(dossier)
   claim promises.joins_relatives(dossier, result)
 
   names = dossier.implementations.keys() + dossier.codebases.keys()

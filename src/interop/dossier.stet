@@ -2,6 +2,7 @@
 
 import json { Json }
 import ./levels { Link }
+import ./promises
 
 pub data Dossier {
   draft: Text,
@@ -83,18 +84,43 @@ pub fn Dossier.from_json(source: [u8]) -> Dossier fails Problem {
 
 // Fails with the first problem that it finds.
 pub fn Dossier.validate(self) fails Problem {
-  claim if succeeds { @lists_all_ancestors() }
+  claim succeeds == promises.is_valid(self)
 
   if @revisions.is_empty() { fail :no_revisions }
   if @features.is_empty() { fail :no_features }
 
-  var revisions = Set<Text>()
-  for revision in @revisions {
-    if not revisions.add(revision.name) { fail :repeated_revision(revision.name) }
+  revisions = @check_revisions()
+  for name, feature in @features { @check_features(feature.needs, "feature {json.quote(name)}") }
+  @check_implementations()
+  @check_codebases()
+  @check_tests(revisions)
+}
+
+// Returns their names.
+fn Dossier.check_revisions(self) -> Set<Text> fails Problem {
+  claim succeeds == promises.revisions_are_valid(self, @revisions)
+  claim if succeeds { are_names_of(result, @revisions) }
+
+  var names = Set<Text>()
+  for at, revision in @revisions {
+    invariant promises.revisions_are_valid(self, @revisions[..at])
+    invariant are_names_of(names, @revisions[..at])
+
+    if not names.add(revision.name) { fail :repeated_revision(revision.name) }
     @check_features(revision.changes, "revision {json.quote(revision.name)}")
   }
 
-  for name, feature in @features { @check_features(feature.needs, "feature {json.quote(name)}") }
+  names
+}
+
+spec fn are_names_of(names: Set<Text>, revisions: [Revision]) -> Bool {
+  (every revision in revisions { names.has(revision.name) }) and every name in names {
+    any revision in revisions { revision.name == name }
+  }
+}
+
+fn Dossier.check_implementations(self) fails Problem {
+  claim succeeds == promises.implementations_are_valid(self)
 
   for name, implementation in @implementations {
     place = "implementation {json.quote(name)}"
@@ -102,11 +128,20 @@ pub fn Dossier.validate(self) fails Problem {
     @check_features(implementation.cannot_send, place)
     @check_features(implementation.cannot_receive, place)
   }
+}
+
+fn Dossier.check_codebases(self) fails Problem {
+  claim succeeds == promises.codebases_are_valid(self)
 
   for name, codebase in @codebases {
     if @implementations.has(name) { fail :implementation_and_codebase(name) }
     @check_ancestors(codebase.ancestors, "codebase {json.quote(name)}")
   }
+}
+
+fn Dossier.check_tests(self, revisions: Set<Text>) fails Problem {
+  proved require are_names_of(revisions, @revisions)
+  claim succeeds == every test in @tests { promises.names_are_listed(self, test) }
 
   for index, test in @tests {
     place = "test {index + 1}"
@@ -119,22 +154,15 @@ pub fn Dossier.validate(self) fails Problem {
 }
 
 fn Dossier.check_features(self, names: [Text], place: Str) fails Problem {
+  claim succeeds == promises.are_features(self, names)
+
   for name in names {
     if not @features.has(name) { fail :unknown(:feature, name, place) }
   }
 }
 
-internal spec fn Dossier.lists_all_ancestors(self) -> Bool {
-  (every _, implementation in @implementations { @lists(implementation.ancestors) })
-    and every _, codebase in @codebases { @lists(codebase.ancestors) }
-}
-
-spec fn Dossier.lists(self, ancestors: [Text]) -> Bool {
-  every name in ancestors { @implementations.has(name) or @codebases.has(name) }
-}
-
 fn Dossier.check_ancestors(self, names: [Text], place: Str) fails Problem {
-  claim succeeds == @lists(names)
+  claim succeeds == promises.are_ancestors(self, names)
 
   for name in names {
     if not @implementations.has(name) and not @codebases.has(name) {

@@ -23,6 +23,7 @@ pub table Reason | description: Str {
 }
 
 pub fn sift(dossier: Dossier, family_of: Map<Text, Text>) -> Evidence {
+  proved require promises.is_valid(dossier)
   claim every test in result.current { promises.may_count(dossier, family_of, test) }
 
   history = History.of(dossier)

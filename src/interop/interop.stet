@@ -58,6 +58,9 @@ pub Report is Json
 
 // Reviews the dossier's last revision.
 pub fn review(dossier: Dossier) -> Report fails Problem {
+  // A misspelled name is refused, and a dossier with no such fault never is.
+  claim succeeds == promises.is_valid(dossier)
+
   // Relatives count as one, and only their current passes with other families count.
   claim if succeeds { promises.joins_relatives(dossier, result.families) }
   claim if succeeds {

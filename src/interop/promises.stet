@@ -1,8 +1,62 @@
 // The rules that a review keeps, in terms of what the chair wrote. They're only for claims, and
 // share no code with the review.
 
-import ./dossier { Dossier, Quorum, Test }
+import ./dossier { Dossier, Quorum, Revision, Test }
 import ./readiness { Finding, Support }
+
+// There's something to review, and each name refers to exactly one thing of the right kind.
+pub spec fn is_valid(dossier: Dossier) -> Bool {
+  dossier.revisions.size > 0
+    and dossier.features.size > 0
+    and revisions_are_valid(dossier, dossier.revisions)
+    and (every _, feature in dossier.features { are_features(dossier, feature.needs) })
+    and implementations_are_valid(dossier)
+    and codebases_are_valid(dossier)
+    and every test in dossier.tests { names_are_listed(dossier, test) }
+}
+
+pub spec fn revisions_are_valid(dossier: Dossier, revisions: [Revision]) -> Bool {
+  every at, revision in revisions {
+    are_features(dossier, revision.changes)
+      and every earlier in 0..at { revisions[earlier].name != revision.name }
+  }
+}
+
+pub spec fn implementations_are_valid(dossier: Dossier) -> Bool {
+  every _, implementation in dossier.implementations {
+    are_ancestors(dossier, implementation.ancestors)
+      and are_features(dossier, implementation.cannot_send)
+      and are_features(dossier, implementation.cannot_receive)
+  }
+}
+
+pub spec fn codebases_are_valid(dossier: Dossier) -> Bool {
+  every name, codebase in dossier.codebases {
+    not dossier.implementations.has(name) and are_ancestors(dossier, codebase.ancestors)
+  }
+}
+
+pub spec fn are_features(dossier: Dossier, names: [Text]) -> Bool {
+  every name in names { dossier.features.has(name) }
+}
+
+pub spec fn are_ancestors(dossier: Dossier, names: [Text]) -> Bool {
+  every name in names {
+    dossier.implementations.has(name) or dossier.codebases.has(name)
+  }
+}
+
+pub spec fn names_are_listed(dossier: Dossier, test: Test) -> Bool {
+  dossier.features.has(test.feature)
+    and dossier.implementations.has(test.sender)
+    and dossier.implementations.has(test.receiver)
+    and any revision in dossier.revisions { revision.name == test.revision }
+}
+
+// Both have a family, and they aren't the same one.
+pub spec fn are_independent(families: Map<Text, Text>, one: Text, other: Text) -> Bool {
+  families.has(one) and families.has(other) and families[one] != families[other]
+}
 
 spec fn same_family(families: Map<Text, Text>, one: Text, other: Text) -> Bool {
   families.has(one) and families.get(one) == families.get(other)
@@ -18,22 +72,24 @@ pub spec fn joins_relatives(dossier: Dossier, families: Map<Text, Text>) -> Bool
     }
 }
 
-// No revision after the one tested changed the feature.
+// The revision tested is listed, and none after it changed the feature.
 pub spec fn is_up_to_date(dossier: Dossier, test: Test) -> Bool {
-  every later in 0..dossier.revisions.size {
-    every tested in 0..later {
-      if dossier.revisions[tested].name == test.revision {
-        not dossier.revisions[later].changes.has(test.feature)
+  (any revision in dossier.revisions { revision.name == test.revision })
+    and every later in 0..dossier.revisions.size {
+      every tested in 0..later {
+        if dossier.revisions[tested].name == test.revision {
+          not dossier.revisions[later].changes.has(test.feature)
+        }
       }
     }
-  }
 }
 
-// It's one of the chair's tests, it's up to date, and it's between two families.
+// It's one of the chair's tests, it's up to date, and it's between implementations of two families.
 pub spec fn may_count(dossier: Dossier, families: Map<Text, Text>, test: Test) -> Bool {
   dossier.tests.has(test)
+    and names_are_listed(dossier, test)
     and is_up_to_date(dossier, test)
-    and families.get(test.sender) != families.get(test.receiver)
+    and are_independent(families, test.sender, test.receiver)
 }
 
 // A feature's passes are passes of that feature, from among these tests, and each family that's
