@@ -1,7 +1,6 @@
 // What the chair supplies, and the check that its names all refer to something.
 
 import json { Json }
-import ./levels { Link }
 import ./promises
 
 pub data Dossier {
@@ -169,27 +168,4 @@ fn Dossier.check_ancestors(self, names: [Text], place: Str) fails Problem {
       fail :unknown(:ancestor, name, place)
     }
   }
-}
-
-// A link from each feature to each one that needs it.
-internal fn Dossier.links_to_dependents(self) -> List<Link> {
-  claim every name, feature in @features {
-    every need in feature.needs { result.has(Link { from: need, to: name }) }
-  }
-
-  var links = List<Link>()
-  for name, feature in @features {
-    for need in feature.needs { links.push(Link { from: need, to: name }) }
-  }
-
-  links
-}
-
-// A link from each feature to each one that it needs.
-internal fn Dossier.links_to_needs(self) -> List<Link> {
-  claim every name, feature in @features {
-    every need in feature.needs { result.has(Link { from: name, to: need }) }
-  }
-
-  @links_to_dependents().map(link => Link { from: link.to, to: link.from })
 }

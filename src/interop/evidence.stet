@@ -2,6 +2,7 @@
 
 import ./dossier { Dossier, Revision, Test }
 import ./levels { Levels }
+import ./needs
 import ./promises
 
 // Each of the dossier's tests is either current or discarded.
@@ -61,7 +62,10 @@ type History {
 fn History.of(dossier: Dossier) -> History {
   own_change = last_changes(dossier.revisions)
   var needed_change = copy own_change
-  if dossier.criteria.needed_changes_outdate { needed_change.spread(dossier.links_to_dependents()) }
+  if dossier.criteria.needed_changes_outdate {
+    needs.spread_to_dependents(edit needed_change, dossier)
+  }
+
   History { positions: positions(dossier.revisions), own_change, needed_change }
 }
 

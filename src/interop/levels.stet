@@ -1,6 +1,8 @@
 // Carries numbers along the links of a graph, which may have cycles. Ancestry and dependencies
 // both come down to this: whatever is true at one end of a link has to reach the other.
 
+import ./promises { Steps }
+
 // A number for each name. It's 0 for a name that was never raised.
 pub type Levels { by_name: Map<Text, Int> = Map() }
 
@@ -31,6 +33,11 @@ pub fn Levels.is_marked(self, name: Str) -> Bool { @of(name) > 0 }
 pub fn Levels.spread(edit self, links: [Link]) {
   claim every name: Text { @of(name) >= (old self).of(name) }
   claim every link in links { @of(link.from) <= @of(link.to) }
+  claim every name: Text { comes_from(old self, links, name, @of(name)) }
+
+  prove every name: Text { comes_from(self, links, name, @of(name)) } by {
+    stays(self, links, name)
+  }
 
   successors = successors_by_name(links)
 
@@ -41,11 +48,13 @@ pub fn Levels.spread(edit self, links: [Link]) {
   while pending.pop() is some(from) {
     invariant every name: Text { @of(name) >= (old self).of(name) }
     invariant every link in links { @of(link.from) <= @of(link.to) or pending.has(link.from) }
+    invariant every name: Text { comes_from(old self, links, name, @of(name)) }
 
     targets = successors.get(from) else continue
     level = @of(from)
     for at, to in targets {
       invariant @of(from) == level
+      invariant every name: Text { comes_from(old self, links, name, @of(name)) }
       invariant every name: Text { @of(name) >= (old self).of(name) }
       invariant every done in targets[..at] { level <= @of(done) }
       invariant every link in links {
@@ -53,6 +62,7 @@ pub fn Levels.spread(edit self, links: [Link]) {
       }
 
       if @of(to) < level {
+        proof follows(old self, links, Link { from, to }, level)
         @by_name[to] = level
         pending.push(to)
       }
@@ -62,8 +72,50 @@ pub fn Levels.spread(edit self, links: [Link]) {
 
 fn successors_by_name(links: [Link]) -> Map<Text, List<Text>> {
   claim every link in links { result.has(link.from) and result[link.from].has(link.to) }
+  claim every from, targets in result {
+    every to in targets { links.has(Link { from, to }) }
+  }
 
   var successors = Map<Text, List<Text>>()
   for link in links { successors.get_or_insert(link.from, []).push(link.to) }
   successors
+}
+
+// The level is one that the name started with, or that links lead to it from another that did.
+pub spec fn comes_from(start: Levels, links: [Link], name: Text, level: Int) -> Bool {
+  opaque
+  any steps: Steps { comes_within(start, links, name, level, steps.count) }
+}
+
+pub spec fn comes_within(start: Levels, links: [Link], name: Text, level: Int, steps: Int) -> Bool {
+  decreases max(steps, 0)
+
+  start.of(name) == level
+    or steps > 0 and any link in links {
+      link.to == name and comes_within(start, links, link.from, level, steps - 1)
+    }
+}
+
+proof fn stays(start: Levels, links: [Link], name: Text) {
+  claim comes_from(start, links, name, start.of(name))
+
+  arrives(start, links, name, start.of(name), Steps { count: 0 })
+}
+
+proof fn follows(start: Levels, links: [Link], link: Link, level: Int) {
+  require links.has(link), comes_from(start, links, link.from, level)
+  claim comes_from(start, links, link.to, level)
+
+  prove every steps: Steps {
+    if comes_within(start, links, link.from, level, steps.count) {
+      comes_from(start, links, link.to, level)
+    }
+  } by {
+    arrives(start, links, link.to, level, Steps { count: max(steps.count, 0) + 1 })
+  }
+}
+
+proof fn arrives(start: Levels, links: [Link], name: Text, level: Int, steps: Steps) {
+  require comes_within(start, links, name, level, steps.count)
+  claim comes_from(start, links, name, level)
 }

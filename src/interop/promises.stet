@@ -72,6 +72,24 @@ pub spec fn joins_relatives(dossier: Dossier, families: Map<Text, Text>) -> Bool
     }
 }
 
+// The length of a chain, which has no limit.
+pub spec data Steps { count: Int }
+
+// It's the other feature or needs it, however indirectly.
+pub spec fn depends_on(dossier: Dossier, feature: Text, other: Text) -> Bool {
+  opaque
+  any steps: Steps { depends_within(dossier, feature, other, steps.count) }
+}
+
+pub spec fn depends_within(dossier: Dossier, feature: Text, other: Text, steps: Int) -> Bool {
+  decreases max(steps, 0)
+
+  feature == other
+    or steps > 0 and dossier.features.has(feature) and any need in dossier.features[feature].needs {
+      depends_within(dossier, need, other, steps - 1)
+    }
+}
+
 // The revision tested is listed, and none after it changed the feature.
 pub spec fn is_up_to_date(dossier: Dossier, test: Test) -> Bool {
   (any revision in dossier.revisions { revision.name == test.revision })

@@ -2,6 +2,7 @@
 
 import ./dossier { Dossier, Quorum, Test }
 import ./levels { Levels }
+import ./needs
 import ./promises
 
 pub data Finding {
@@ -96,7 +97,7 @@ fn essential_features(dossier: Dossier) -> Levels {
     if not feature.is_optional { essential.mark(name) }
   }
 
-  essential.spread(dossier.links_to_needs())
+  needs.spread_to_needs(edit essential, dossier)
   essential
 }
 
@@ -116,7 +117,7 @@ fn unready_features(dossier: Dossier, supports: Map<Text, Support>, essential: L
     if not support.meets(quorum_for(dossier, essential.is_marked(name))) { unready.mark(name) }
   }
 
-  unready.spread(dossier.links_to_dependents())
+  needs.spread_to_dependents(edit unready, dossier)
   unready
 }
 
