@@ -72,7 +72,9 @@ pub fn review(dossier: Dossier) -> Report fails Problem {
     }
   }
 
-  // Nothing is ready without its quorum.
+  // Nothing is ready without the quorum that the dossier sets for it, and nothing else holds it up.
+  claim if succeeds { promises.states_criteria(dossier, result.features) }
+  claim if succeeds { promises.is_unready_only_for_cause(dossier, result.features) }
   claim if succeeds { promises.is_ready_only_with_quorum(dossier, result.features) }
   claim if succeeds { promises.finds_essentials(dossier, result.features) }
   claim if succeeds {
@@ -87,13 +89,7 @@ pub fn review(dossier: Dossier) -> Report fails Problem {
 
   // Whatever the criteria, a feature never advances unless it has worked as it's now written.
   claim if succeeds and result.is_ready {
-    every name, _ in dossier.features {
-      any test in dossier.tests {
-        test.feature == name
-          and test.outcome == :passed
-          and promises.may_count(dossier, result.families, test)
-      }
-    }
+    every name, _ in dossier.features { promises.has_worked(dossier, result.families, name) }
   }
 
   // And no feature that could advance is offered up.
@@ -101,10 +97,25 @@ pub fn review(dossier: Dossier) -> Report fails Problem {
     every name in result.cut.features { not result.features[name].is_ready }
   }
 
+  // Every feature that holds the draft up, and that it could do without, is.
+  claim if succeeds {
+    every name, finding in result.features {
+      finding.is_ready or promises.is_essential(dossier, name) or result.cut.features.has(name)
+    }
+  }
+
   dossier.validate()
   families = ancestry.families(dossier)
   sifted = evidence.sift(dossier, families)
   features = readiness.findings(dossier, families, sifted.current)
+  prove every name, finding in features {
+    if finding.is_ready { promises.has_worked(dossier, families, name) }
+  } by {
+    prove promises.has_quorum(dossier, name, finding.support)
+    prove finding.support.senders.has(finding.support.senders.key_at(0))
+    prove finding.support.passes.size > 0
+    prove sifted.current.has(finding.support.passes[0])
+  }
 
   Report {
     draft: dossier.draft,

@@ -110,6 +110,12 @@ pub spec fn may_count(dossier: Dossier, families: Map<Text, Text>, test: Test) -
     and are_independent(families, test.sender, test.receiver)
 }
 
+pub spec fn has_worked(dossier: Dossier, families: Map<Text, Text>, feature: Text) -> Bool {
+  any test in dossier.tests {
+    test.feature == feature and test.outcome == :passed and may_count(dossier, families, test)
+  }
+}
+
 // A feature's passes are passes of that feature, from among these tests, and each family that's
 // credited with a role took it in one of them.
 pub spec fn is_earned(
@@ -129,8 +135,34 @@ pub spec fn is_earned(
     }
 }
 
-spec fn has_quorum(support: Support, quorum: Quorum) -> Bool {
-  support.senders.size >= quorum.senders and support.receivers.size >= quorum.receivers
+// It's mandatory, or a mandatory feature needs it, however indirectly.
+pub spec fn is_essential(dossier: Dossier, feature: Text) -> Bool {
+  opaque
+  any name, other in dossier.features {
+    not other.is_optional and depends_on(dossier, name, feature)
+  }
+}
+
+pub spec fn quorum_of(dossier: Dossier, feature: Text) -> Quorum {
+  if is_essential(dossier, feature) {
+    dossier.criteria.mandatory
+  } else {
+    dossier.criteria.optional
+  }
+}
+
+// The findings are for just the dossier's features, and each states the criteria that apply to it.
+pub spec fn states_criteria(dossier: Dossier, findings: Map<Text, Finding>) -> Bool {
+  (every name, _ in dossier.features { findings.has(name) }) and every name, finding in findings {
+    dossier.features.has(name)
+      and finding.is_essential == is_essential(dossier, name)
+      and finding.quorum == quorum_of(dossier, name)
+  }
+}
+
+pub spec fn has_quorum(dossier: Dossier, feature: Text, support: Support) -> Bool {
+  support.senders.size >= quorum_of(dossier, feature).senders
+    and support.receivers.size >= quorum_of(dossier, feature).receivers
 }
 
 // Every feature has a finding. One that's called ready has enough senders and receivers, and all
@@ -139,18 +171,19 @@ pub spec fn is_ready_only_with_quorum(dossier: Dossier, findings: Map<Text, Find
   every name, feature in dossier.features {
     findings.has(name)
       and if findings[name].is_ready {
-        has_quorum(
-          findings[name].support,
-          if findings[name].is_essential {
-            dossier.criteria.mandatory
-          } else {
-            dossier.criteria.optional
-          },
-        )
-          and every need in feature.needs {
-            if findings.has(need) { findings[need].is_ready }
-          }
+        has_quorum(dossier, name, findings[name].support) and every need in feature.needs {
+          if findings.has(need) { findings[need].is_ready }
+        }
       }
+  }
+}
+
+// A feature is only called unready if it, or something that it depends on, lacks its quorum.
+pub spec fn is_unready_only_for_cause(dossier: Dossier, findings: Map<Text, Finding>) -> Bool {
+  every name, finding in findings {
+    finding.is_ready or any other, cause in findings {
+      depends_on(dossier, name, other) and not has_quorum(dossier, other, cause.support)
+    }
   }
 }
 

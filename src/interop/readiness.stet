@@ -47,7 +47,9 @@ pub fn findings(
   }
 
   claim promises.is_ready_only_with_quorum(dossier, result)
+  claim promises.is_unready_only_for_cause(dossier, result)
   claim promises.finds_essentials(dossier, result)
+  claim promises.states_criteria(dossier, result)
 
   supports = tally(dossier, family_of, current)
   essential = essential_features(dossier)
@@ -59,6 +61,8 @@ pub fn findings(
     invariant every done, finding in found {
       finding.is_ready == not unready.is_marked(done)
         and finding.is_essential == essential.is_marked(done)
+        and finding.quorum == quorum_for(dossier, essential.is_marked(done))
+        and dossier.features.has(done)
         and supports.has(done)
         and identical(finding.support, supports[done])
     }
@@ -72,11 +76,18 @@ pub fn findings(
     }
   }
 
+  prove every name, support in supports {
+    found.has(name)
+      and promises.has_quorum(dossier, name, found[name].support)
+        == support.meets(quorum_for(dossier, essential.is_marked(name)))
+  }
+
   found
 }
 
 fn tally(dossier: Dossier, family_of: Map<Text, Text>, current: [Test]) -> Map<Text, Support> {
   claim every name, support in result { promises.is_earned(support, name, current, family_of) }
+  claim every name: Text { result.has(name) == dossier.features.has(name) }
 
   var supports = Map<Text, Support>()
   for name, _ in dossier.features { supports[name] = Support {} }
@@ -92,12 +103,32 @@ fn essential_features(dossier: Dossier) -> Levels {
     }
   }
 
+  claim every name: Text {
+    result.is_marked(name) == promises.is_essential(dossier, name)
+  }
+
   var essential = Levels.new()
   for name, feature in dossier.features {
+    invariant every marked: Text {
+      if essential.is_marked(marked) {
+        dossier.features.has(marked) and not dossier.features[marked].is_optional
+      }
+    }
+
     if not feature.is_optional { essential.mark(name) }
   }
 
   needs.spread_to_needs(edit essential, dossier)
+  prove every name: Text {
+    every other, feature in dossier.features {
+      if not feature.is_optional and promises.depends_on(dossier, other, name) {
+        essential.is_marked(name)
+      }
+    }
+  } by {
+    needs.needs_are_higher(dossier, essential, other, name)
+  }
+
   essential
 }
 
@@ -112,8 +143,24 @@ fn unready_features(dossier: Dossier, supports: Map<Text, Support>, essential: L
     }
   }
 
+  claim every name: Text {
+    if result.is_marked(name) {
+      any other, support in supports {
+        promises.depends_on(dossier, name, other)
+          and not support.meets(quorum_for(dossier, essential.is_marked(other)))
+      }
+    }
+  }
+
   var unready = Levels.new()
   for name, support in supports {
+    invariant every marked: Text {
+      if unready.is_marked(marked) {
+        supports.has(marked)
+          and not supports[marked].meets(quorum_for(dossier, essential.is_marked(marked)))
+      }
+    }
+
     if not support.meets(quorum_for(dossier, essential.is_marked(name))) { unready.mark(name) }
   }
 
