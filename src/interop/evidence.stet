@@ -3,7 +3,7 @@
 import ./dossier { Dossier, Revision, Test }
 import ./levels { Levels }
 import ./needs
-import ./promises
+import ./promises { changed_after, counts_at, is_newer, need_changed_after, place_of }
 
 // Each of the dossier's tests is either current or discarded.
 pub data Evidence {
@@ -26,15 +26,25 @@ pub table Reason | description: Str {
 pub fn sift(dossier: Dossier, family_of: Map<Text, Text>) -> Evidence {
   proved require promises.is_valid(dossier)
   claim every test in result.current { promises.may_count(dossier, family_of, test) }
+  claim every index, test in dossier.tests {
+    if counts_at(dossier, family_of, index) { result.current.has(test) }
+  }
 
   history = History.of(dossier)
-  newest = newest_tests(dossier.tests, history)
+  newest = newest_tests(dossier, history)
 
   var current = List<Test>(), discarded = List<Discarded>()
   for index, test in dossier.tests {
     invariant every kept in current { promises.may_count(dossier, family_of, kept) }
+    invariant every done in 0..index {
+      if counts_at(dossier, family_of, done) { current.has(dossier.tests[done]) }
+    }
 
-    match objection(test, history, family_of, is_newest: newest[subject(test)] == index) {
+    is_newest = newest[subject(test)] == index
+    prove is_newest == not promises.is_superseded(dossier, index)
+    verdict = objection(test, history, family_of, is_newest)
+    prove (verdict is none) == counts_at(dossier, family_of, index)
+    match verdict {
       some(reason) => discarded.push(Discarded { number: index + 1, test, reason })
       none => current.push(test)
     }
@@ -60,22 +70,56 @@ type History {
 }
 
 fn History.of(dossier: Dossier) -> History {
+  claim result.places_revisions(dossier)
+  claim every place in 0..dossier.revisions.size {
+    every feature: Text {
+      (place < result.own_change.of(feature)) == changed_after(dossier.revisions, place, feature)
+    }
+  }
+
+  claim every place in 0..dossier.revisions.size {
+    every feature: Text {
+      (place < result.needed_change.of(feature))
+        == (changed_after(dossier.revisions, place, feature)
+          or need_changed_after(dossier, place, feature))
+    }
+  }
+
   own_change = last_changes(dossier.revisions)
   var needed_change = copy own_change
   if dossier.criteria.needed_changes_outdate {
     needs.spread_to_dependents(edit needed_change, dossier)
+    prove every feature: Text {
+      every need: Text {
+        if promises.depends_on(dossier, feature, need) {
+          own_change.of(need) <= needed_change.of(feature)
+        }
+      }
+    } by {
+      needs.dependents_are_higher(dossier, needed_change, feature, need)
+    }
   }
 
   History { positions: positions(dossier.revisions), own_change, needed_change }
 }
 
+spec fn History.places_revisions(self, dossier: Dossier) -> Bool {
+  every name: Text {
+    (@positions.get(name) else -1) == place_of(dossier, name)
+      and (@positions.has(name) == (place_of(dossier, name) >= 0))
+  }
+}
+
 fn positions(revisions: [Revision]) -> Map<Text, Int> {
-  claim every at, revision in revisions { found_by(result, revision.name, at) }
+  claim every name: Text {
+    result.get(name) == revisions.find_where(listed => listed.name == name)
+  }
 
   var found = Map<Text, Int>()
   for position, revision in revisions {
-    invariant every at in 0..position { found_by(found, revisions[at].name, at) }
-    invariant every _, at in found { at < position }
+    invariant every name: Text {
+      found.get(name) == revisions[..position].find_where(listed => listed.name == name)
+    }
 
     _ = found.get_or_insert(revision.name, position)
   }
@@ -83,16 +127,12 @@ fn positions(revisions: [Revision]) -> Map<Text, Int> {
   found
 }
 
-spec fn found_by(found: Map<Text, Int>, name: Text, at: Int) -> Bool {
-  found.has(name) and found[name] <= at
-}
-
 fn last_changes(revisions: [Revision]) -> Levels {
-  claim every at, revision in revisions { reaches(result, revision.changes, at) }
+  claim are_last_changes(result, revisions)
 
   var changed = Levels.new()
   for position, revision in revisions {
-    invariant every at in 0..position { reaches(changed, revisions[at].changes, at) }
+    invariant are_last_changes(changed, revisions[..position])
 
     changed.raise_all(revision.changes, position)
   }
@@ -100,8 +140,15 @@ fn last_changes(revisions: [Revision]) -> Levels {
   changed
 }
 
-spec fn reaches(changed: Levels, features: [Text], at: Int) -> Bool {
-  every feature in features { changed.of(feature) >= at }
+spec fn are_last_changes(changed: Levels, revisions: [Revision]) -> Bool {
+  (every at, revision in revisions {
+    every feature in revision.changes { changed.of(feature) >= at }
+  })
+    and every feature: Text {
+      changed.of(feature) == 0
+        or 0 < changed.of(feature) < revisions.size
+          and revisions[changed.of(feature)].changes.has(feature)
+    }
 }
 
 // What a test is about. Only one result for each subject counts.
@@ -112,12 +159,28 @@ fn subject(test: Test) -> Subject {
 }
 
 // For each subject, the index of the test at the newest revision, and of those the last one run.
-fn newest_tests(tests: [Test], history: History) -> Map<Subject, Int> {
+fn newest_tests(dossier: Dossier, history: History) -> Map<Subject, Int> {
+  proved require history.places_revisions(dossier)
+  claim are_newest(dossier, result, dossier.tests.size)
+
+  tests = dossier.tests
   var newest = Map<Subject, Int>()
   for index, test in tests {
+    invariant are_newest(dossier, newest, index)
+
     edit best = newest.get_or_insert(subject(test), index)
     if history.positions[test.revision] >= history.positions[tests[best].revision] { best = index }
   }
 
   newest
+}
+
+// They're the newest of the first `count` tests.
+spec fn are_newest(dossier: Dossier, newest: Map<Subject, Int>, count: Int) -> Bool {
+  count <= dossier.tests.size
+    and (every key, best in newest { 0 <= best < count and subject(dossier.tests[best]) == key })
+    and every index in 0..count {
+      newest.get(subject(dossier.tests[index])) is some(best)
+        and (best == index or is_newer(dossier, best, index))
+    }
 }

@@ -61,7 +61,8 @@ pub fn review(dossier: Dossier) -> Report fails Problem {
   // A misspelled name is refused, and a dossier with no such fault never is.
   claim succeeds == promises.is_valid(dossier)
 
-  // Relatives count as one, and only their current passes with other families count.
+  // Relatives count as one, and only their passes with other families count. A pass has to be up
+  // to date, as does all that its feature needs, and has to be the pair's newest result.
   claim if succeeds { promises.joins_relatives(dossier, result.families) }
   claim if succeeds {
     every name, finding in result.features {
@@ -69,6 +70,16 @@ pub fn review(dossier: Dossier) -> Report fails Problem {
         and every test in finding.support.passes {
           promises.may_count(dossier, result.families, test)
         }
+    }
+  }
+
+  // And every such pass does count.
+  claim if succeeds {
+    every index, test in dossier.tests {
+      if test.outcome == :passed and promises.counts_at(dossier, result.families, index) {
+        result.features.has(test.feature)
+          and promises.is_credited(result.features[test.feature].support, test, result.families)
+      }
     }
   }
 
@@ -90,6 +101,13 @@ pub fn review(dossier: Dossier) -> Report fails Problem {
   // Whatever the criteria, a feature never advances unless it has worked as it's now written.
   claim if succeeds and result.is_ready {
     every name, _ in dossier.features { promises.has_worked(dossier, result.families, name) }
+  }
+
+  // Nor does it advance on a pass by a pair that has failed at a later revision.
+  claim if succeeds {
+    every _, finding in result.features {
+      every pass in finding.support.passes { not promises.has_failed_since(dossier, pass) }
+    }
   }
 
   // And no feature that could advance is offered up.

@@ -20,6 +20,9 @@ pub fn Levels.raise(edit self, name: Str, level: Int) {
 pub fn Levels.raise_all(edit self, names: [Text], level: Int) {
   claim every name in names { @of(name) >= level }
   claim every name: Text { @of(name) >= (old self).of(name) }
+  claim every name: Text {
+    @of(name) == (old self).of(name) or names.has(name) and @of(name) == level
+  }
 
   for name in names { @raise(name, level) }
 }

@@ -46,6 +46,13 @@ pub fn findings(
     promises.is_earned(finding.support, name, current, family_of)
   }
 
+  claim every test in current {
+    result.has(test.feature)
+      and if test.outcome == :passed {
+        promises.is_credited(result[test.feature].support, test, family_of)
+      }
+  }
+
   claim promises.is_ready_only_with_quorum(dossier, result)
   claim promises.is_unready_only_for_cause(dossier, result)
   claim promises.finds_essentials(dossier, result)
@@ -88,11 +95,24 @@ pub fn findings(
 fn tally(dossier: Dossier, family_of: Map<Text, Text>, current: [Test]) -> Map<Text, Support> {
   claim every name, support in result { promises.is_earned(support, name, current, family_of) }
   claim every name: Text { result.has(name) == dossier.features.has(name) }
+  claim every test in current { is_tallied(result, test, family_of) }
 
   var supports = Map<Text, Support>()
   for name, _ in dossier.features { supports[name] = Support {} }
-  for test in current { supports[test.feature].add(test, family_of) }
+  for at, test in current {
+    invariant every done in current[..at] { is_tallied(supports, done, family_of) }
+
+    supports[test.feature].add(test, family_of)
+  }
+
   supports
+}
+
+spec fn is_tallied(supports: Map<Text, Support>, test: Test, family_of: Map<Text, Text>) -> Bool {
+  supports.has(test.feature)
+    and if test.outcome == :passed {
+      promises.is_credited(supports[test.feature], test, family_of)
+    }
 }
 
 fn essential_features(dossier: Dossier) -> Levels {
