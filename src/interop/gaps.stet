@@ -2,6 +2,7 @@
 
 import ./dossier { Dossier, Outcome, Test }
 import ./matching { Demand, Offer }
+import ./promises { can_test }
 import ./readiness { Finding }
 
 // How likely a proposed test is to pass, best first. Outdated results are still good hints.
@@ -55,12 +56,24 @@ pub fn candidates(
   feature: Text,
   results: [Test],
 ) -> List<Candidate> {
+  claim every candidate in result { candidate.is_valid(dossier, family_of, feature) }
+
   passes = results.filter(test => test.outcome == :passed)
   have_sent = Set.of(passes.map(test => test.sender))
   have_received = Set.of(passes.map(test => test.receiver))
 
   var senders = List<Party>(), receivers = List<Party>()
   for name, implementation in dossier.implementations {
+    invariant every party in senders {
+      party.is_listed(dossier, family_of)
+        and not dossier.implementations[party.name].cannot_send.has(feature)
+    }
+
+    invariant every party in receivers {
+      party.is_listed(dossier, family_of)
+        and not dossier.implementations[party.name].cannot_receive.has(feature)
+    }
+
     family = family_of[name]
     if not implementation.cannot_send.has(feature) {
       senders.push(Party { name, family, has_passed: have_sent.has(name) })
@@ -86,6 +99,25 @@ pub fn candidates(
   found
 }
 
+spec fn Party.is_listed(self, dossier: Dossier, family_of: Map<Text, Text>) -> Bool {
+  dossier.implementations.has(@name) and family_of.get(@name) == @family
+}
+
+pub spec fn Candidate.is_valid(
+  self,
+  dossier: Dossier,
+  family_of: Map<Text, Text>,
+  feature: Text,
+) -> Bool {
+  @sender.is_listed(dossier, family_of)
+    and @receiver.is_listed(dossier, family_of)
+    and can_test(dossier, family_of, feature, @sender.name, @receiver.name)
+}
+
+pub spec fn Candidate.is_run_by(self, sender: Text, receiver: Text) -> Bool {
+  @sender.name == sender and @receiver.name == receiver
+}
+
 table prospect_of(last: Outcome?, has_sent: Bool, has_received: Bool) -> Prospect {
   some(:passed) | _     | _     => :passed_before
   some(:failed) | _     | _     => :failed_before
@@ -97,6 +129,8 @@ table prospect_of(last: Outcome?, has_sent: Bool, has_received: Bool) -> Prospec
 // Narrows the gap as far as the candidates can, and returns the tests that do it. Trying the best
 // choice first is what makes them the fewest and the likeliest. The gap would close without it.
 pub fn Gap.close(edit self, candidates: [Candidate]) -> List<Proposal> {
+  claim are_among(result, candidates)
+
   best = @best_choice(candidates).map(position => candidates[position])
   first = @narrow(best)
   first + @narrow(candidates)
@@ -104,6 +138,8 @@ pub fn Gap.close(edit self, candidates: [Candidate]) -> List<Proposal> {
 
 // Takes each candidate in turn that still adds a family.
 fn Gap.narrow(edit self, candidates: [Candidate]) -> List<Proposal> {
+  claim are_among(result, candidates)
+
   var proposals = List<Proposal>()
   for candidate in candidates {
     if @senders.wants(candidate.sender.family) or @receivers.wants(candidate.receiver.family) {
@@ -118,6 +154,12 @@ fn Gap.narrow(edit self, candidates: [Candidate]) -> List<Proposal> {
   }
 
   proposals
+}
+
+pub spec fn are_among(proposals: [Proposal], candidates: [Candidate]) -> Bool {
+  every proposal in proposals {
+    any candidate in candidates { candidate.is_run_by(proposal.sender, proposal.receiver) }
+  }
 }
 
 // The positions of the fewest tests that narrow the gap all the way, and of those the likeliest.

@@ -122,6 +122,11 @@ pub fn review(dossier: Dossier) -> Report fails Problem {
     }
   }
 
+  // Nobody is asked for a test that they can't run, or that wouldn't count.
+  claim if succeeds {
+    promises.can_be_run(dossier, result.families, result.plan.pairings)
+  }
+
   dossier.validate()
   families = ancestry.families(dossier)
   sifted = evidence.sift(dossier, families)

@@ -2,6 +2,7 @@
 // share no code with the review.
 
 import ./dossier { Dossier, Quorum, Revision, Test }
+import ./plans { Pairing }
 import ./readiness { Finding, Support }
 
 // There's something to review, and each name refers to exactly one thing of the right kind.
@@ -261,6 +262,31 @@ pub spec fn is_safe_cut(dossier: Dossier, cut: [Text]) -> Bool {
       feature.is_optional
     } else {
       every need in feature.needs { not cut.has(need) }
+    }
+  }
+}
+
+// They're implementations of two families, and neither is asked to take a role that it lacks.
+pub spec fn can_test(
+  dossier: Dossier,
+  families: Map<Text, Text>,
+  feature: Text,
+  sender: Text,
+  receiver: Text,
+) -> Bool {
+  dossier.implementations.has(sender)
+    and dossier.implementations.has(receiver)
+    and not dossier.implementations[sender].cannot_send.has(feature)
+    and not dossier.implementations[receiver].cannot_receive.has(feature)
+    and are_independent(families, sender, receiver)
+}
+
+// Each proposed test is of a listed feature, by a pair that can test it.
+pub spec fn can_be_run(dossier: Dossier, families: Map<Text, Text>, pairings: [Pairing]) -> Bool {
+  every pairing in pairings {
+    every feature, _ in pairing.features {
+      dossier.features.has(feature)
+        and can_test(dossier, families, feature, pairing.sender, pairing.receiver)
     }
   }
 }
