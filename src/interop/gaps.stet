@@ -2,7 +2,7 @@
 
 import ./dossier { Dossier, Outcome, Test }
 import ./matching { Demand, Offer }
-import ./promises { can_test }
+import ./promises { Role, can_test }
 import ./readiness { Finding }
 
 // How likely a proposed test is to pass, best first. Outdated results are still good hints.
@@ -57,6 +57,13 @@ pub fn candidates(
   results: [Test],
 ) -> List<Candidate> {
   claim every candidate in result { candidate.is_valid(dossier, family_of, feature) }
+  claim every sender, _ in dossier.implementations {
+    every receiver, _ in dossier.implementations {
+      if can_test(dossier, family_of, feature, sender, receiver) {
+        has_pair(result, sender, receiver)
+      }
+    }
+  }
 
   passes = results.filter(test => test.outcome == :passed)
   have_sent = Set.of(passes.map(test => test.sender))
@@ -74,6 +81,14 @@ pub fn candidates(
         and not dossier.implementations[party.name].cannot_receive.has(feature)
     }
 
+    invariant every done, listed in dossier.implementations {
+      _rest.has(done) or listed.cannot_send.has(feature) or has_party(senders, done)
+    }
+
+    invariant every done, listed in dossier.implementations {
+      _rest.has(done) or listed.cannot_receive.has(feature) or has_party(receivers, done)
+    }
+
     family = family_of[name]
     if not implementation.cannot_send.has(feature) {
       senders.push(Party { name, family, has_passed: have_sent.has(name) })
@@ -84,11 +99,29 @@ pub fn candidates(
     }
   }
 
+  pair_up(senders, receivers, results)
+}
+
+// Each sender with each receiver of another family, best first.
+fn pair_up(senders: [Party], receivers: [Party], results: [Test]) -> List<Candidate> {
+  claim every candidate in result {
+    senders.has(candidate.sender)
+      and receivers.has(candidate.receiver)
+      and candidate.sender.family != candidate.receiver.family
+  }
+
+  claim every sender in senders { is_paired(result, sender, receivers) }
+
   var found = List<Candidate>()
-  for sender in senders {
+  for at, sender in senders {
+    invariant every done in senders[..at] { is_paired(found, done, receivers) }
+
     sent = results.filter(test => test.sender == sender.name)
     outcomes = Map.of(sent, test => (test.receiver, test.outcome))
-    for receiver in receivers {
+    for next, receiver in receivers {
+      invariant every done in senders[..at] { is_paired(found, done, receivers) }
+      invariant is_paired(found, sender, receivers[..next])
+
       if sender.family == receiver.family { continue }
       prospect = prospect_of(outcomes.get(receiver.name), sender.has_passed, receiver.has_passed)
       found.push(Candidate { sender, receiver, prospect })
@@ -97,6 +130,20 @@ pub fn candidates(
 
   found.sort_by_int(candidate => Int(candidate.prospect))
   found
+}
+
+spec fn has_party(parties: [Party], name: Text) -> Bool {
+  any party in parties { party.name == name }
+}
+
+pub spec fn has_pair(candidates: [Candidate], sender: Text, receiver: Text) -> Bool {
+  any candidate in candidates { candidate.is_run_by(sender, receiver) }
+}
+
+spec fn is_paired(candidates: [Candidate], sender: Party, receivers: [Party]) -> Bool {
+  every receiver in receivers {
+    sender.family == receiver.family or has_pair(candidates, sender.name, receiver.name)
+  }
 }
 
 spec fn Party.is_listed(self, dossier: Dossier, family_of: Map<Text, Text>) -> Bool {
@@ -130,6 +177,9 @@ table prospect_of(last: Outcome?, has_sent: Bool, has_received: Bool) -> Prospec
 // choice first is what makes them the fewest and the likeliest. The gap would close without it.
 pub fn Gap.close(edit self, candidates: [Candidate]) -> List<Proposal> {
   claim are_among(result, candidates)
+  claim @is_narrowed(old self, :sending, candidates, result)
+  claim @is_narrowed(old self, :receiving, candidates, result)
+  claim @wants_none(candidates)
 
   best = @best_choice(candidates).map(position => candidates[position])
   first = @narrow(best)
@@ -139,9 +189,17 @@ pub fn Gap.close(edit self, candidates: [Candidate]) -> List<Proposal> {
 // Takes each candidate in turn that still adds a family.
 fn Gap.narrow(edit self, candidates: [Candidate]) -> List<Proposal> {
   claim are_among(result, candidates)
+  claim @is_narrowed(old self, :sending, candidates, result)
+  claim @is_narrowed(old self, :receiving, candidates, result)
+  claim @wants_none(candidates)
 
   var proposals = List<Proposal>()
-  for candidate in candidates {
+  for at, candidate in candidates {
+    invariant are_among(proposals, candidates)
+    invariant @is_narrowed(old self, :sending, candidates, proposals)
+    invariant @is_narrowed(old self, :receiving, candidates, proposals)
+    invariant @wants_none(candidates[..at])
+
     if @senders.wants(candidate.sender.family) or @receivers.wants(candidate.receiver.family) {
       @senders.fill(candidate.sender.family)
       @receivers.fill(candidate.receiver.family)
@@ -157,8 +215,45 @@ fn Gap.narrow(edit self, candidates: [Candidate]) -> List<Proposal> {
 }
 
 pub spec fn are_among(proposals: [Proposal], candidates: [Candidate]) -> Bool {
-  every proposal in proposals {
-    any candidate in candidates { candidate.is_run_by(proposal.sender, proposal.receiver) }
+  every proposal in proposals { has_pair(candidates, proposal.sender, proposal.receiver) }
+}
+
+pub spec fn Gap.in_role(self, role: Role) -> RoleGap {
+  if role == :sending { @senders } else { @receivers }
+}
+
+spec fn Candidate.party(self, role: Role) -> Party {
+  if role == :sending { @sender } else { @receiver }
+}
+
+// One family fewer is missing for each that's been added, and each was added by a proposed test.
+pub spec fn Gap.is_narrowed(
+  self,
+  before: Gap,
+  role: Role,
+  candidates: [Candidate],
+  proposals: [Proposal],
+) -> Bool {
+  now = @in_role(role)
+  was = before.in_role(role)
+  min(was.missing, 0) <= now.missing <= was.missing
+    and now.missing + now.shown.size == was.missing + was.shown.size
+    and (every family in was.shown { now.shown.has(family) })
+    and every family in now.shown {
+      was.shown.has(family) or adds(candidates, proposals, role, family)
+    }
+}
+
+spec fn adds(candidates: [Candidate], proposals: [Proposal], role: Role, family: Text) -> Bool {
+  any candidate in candidates {
+    candidate.party(role).family == family
+      and any proposal in proposals { candidate.is_run_by(proposal.sender, proposal.receiver) }
+  }
+}
+
+pub spec fn Gap.wants_none(self, candidates: [Candidate]) -> Bool {
+  every candidate in candidates {
+    not @senders.wants(candidate.sender.family) and not @receivers.wants(candidate.receiver.family)
   }
 }
 

@@ -127,6 +127,11 @@ pub fn review(dossier: Dossier) -> Report fails Problem {
     promises.can_be_run(dossier, result.families, result.plan.pairings)
   }
 
+  // If those tests pass, every gap that the listed implementations can close is closed.
+  claim if succeeds {
+    promises.closes_gaps(dossier, result.families, result.features, result.plan)
+  }
+
   dossier.validate()
   families = ancestry.families(dossier)
   sifted = evidence.sift(dossier, families)

@@ -2,7 +2,7 @@
 
 import ./dossier { Dossier, Test }
 import ./gaps { Gap, Proposal, Prospect }
-import ./promises
+import ./promises { Role }
 import ./readiness { Finding }
 
 pub data Plan {
@@ -28,6 +28,7 @@ pub fn propose(
 ) -> Plan {
   proved require promises.states_criteria(dossier, findings)
   claim promises.can_be_run(dossier, family_of, result.pairings)
+  claim promises.closes_gaps(dossier, family_of, findings, result)
 
   var results = newest.group_by(test => test.feature)
   var remedies = Map<Text, Remedy>()
@@ -36,11 +37,41 @@ pub fn propose(
       findings.has(done) and remedy.can_be_run(dossier, family_of, done)
     }
 
+    invariant every done, _ in findings { _rest.has(done) or remedies.has(done) }
+    invariant every done, remedy in remedies {
+      remedy.closes(dossier, family_of, done, :sending, findings[done])
+        and remedy.closes(dossier, family_of, done, :receiving, findings[done])
+    }
+
     tried = results.get_or_insert(feature, [])
     remedies[feature] = Remedy.of(dossier, family_of, feature, finding, tried)
   }
 
-  Plan { pairings: pairings(remedies, findings), shortfalls: shortfalls(remedies) }
+  plan = Plan { pairings: pairings(remedies, findings), shortfalls: shortfalls(remedies) }
+  prove every feature, finding in findings {
+    promises.closes_gap(dossier, family_of, feature, :sending, finding, plan)
+      and promises.closes_gap(dossier, family_of, feature, :receiving, finding, plan)
+  } by {
+    plan_closes(dossier, family_of, feature, :sending, finding, remedies[feature], plan)
+    plan_closes(dossier, family_of, feature, :receiving, finding, remedies[feature], plan)
+  }
+
+  plan
+}
+
+proof fn plan_closes(
+  dossier: Dossier,
+  family_of: Map<Text, Text>,
+  feature: Text,
+  role: Role,
+  finding: Finding,
+  remedy: Remedy,
+  plan: Plan,
+) {
+  require remedy.closes(dossier, family_of, feature, role, finding)
+  require is_listed(plan.pairings, feature, remedy.proposals)
+  require promises.shortfall_of(plan, feature, role) == max(remedy.lacking(role), 0)
+  claim promises.closes_gap(dossier, family_of, feature, role, finding, plan)
 }
 
 fn Remedy.of(
@@ -51,12 +82,53 @@ fn Remedy.of(
   tried: [Test],
 ) -> Remedy {
   claim result.can_be_run(dossier, family_of, feature)
+  claim result.closes(dossier, family_of, feature, :sending, finding)
+  claim result.closes(dossier, family_of, feature, :receiving, finding)
 
-  var gap = Gap.of(finding)
-  if not gap.is_open() { return Remedy { proposals: [], senders: 0, receivers: 0 } }
+  var gap = Gap.of(finding), proposals = List<Proposal>()
+  if gap.is_open() {
+    proposals = gap.close(gaps.candidates(dossier, family_of, feature, tried))
+  }
 
-  proposals = gap.close(gaps.candidates(dossier, family_of, feature, tried))
-  Remedy { proposals, senders: gap.senders.missing, receivers: gap.receivers.missing }
+  remedy = Remedy { proposals, senders: gap.senders.missing, receivers: gap.receivers.missing }
+  prove remedy.reaches(dossier, family_of, feature, :sending, finding, gap.senders.shown)
+  prove remedy.reaches(dossier, family_of, feature, :receiving, finding, gap.receivers.shown)
+  remedy
+}
+
+spec fn Remedy.lacking(self, role: Role) -> Int {
+  if role == :sending { @senders } else { @receivers }
+}
+
+spec fn Remedy.closes(
+  self,
+  dossier: Dossier,
+  family_of: Map<Text, Text>,
+  feature: Text,
+  role: Role,
+  finding: Finding,
+) -> Bool {
+  opaque
+  @lacking(role) >= 0 and any reached: Set<Text> {
+    @reaches(dossier, family_of, feature, role, finding, reached)
+  }
+}
+
+spec fn Remedy.reaches(
+  self,
+  dossier: Dossier,
+  family_of: Map<Text, Text>,
+  feature: Text,
+  role: Role,
+  finding: Finding,
+  reached: Set<Text>,
+) -> Bool {
+  promises.is_enough(dossier, family_of, feature, role, finding, reached, @lacking(role))
+    and every family in reached {
+      promises.shown_in(finding, role).has(family) or any proposal in @proposals {
+        family_of.get(promises.taker(role, proposal.sender, proposal.receiver)) == family
+      }
+    }
 }
 
 spec fn Remedy.can_be_run(
@@ -83,6 +155,8 @@ fn pairings(remedies: Map<Text, Remedy>, findings: Map<Text, Finding>) -> List<P
     }
   }
 
+  claim every feature, remedy in remedies { is_listed(result, feature, remedy.proposals) }
+
   var found =
     by_pair(remedies).map(((sender, receiver), features) => Pairing { sender, receiver, features })
   found.sort_by(
@@ -94,18 +168,38 @@ fn pairings(remedies: Map<Text, Remedy>, findings: Map<Text, Finding>) -> List<P
   found
 }
 
+spec fn is_listed(listed: [Pairing], feature: Text, proposals: [Proposal]) -> Bool {
+  every proposal in proposals {
+    any pairing in listed {
+      pairing.sender == proposal.sender
+        and pairing.receiver == proposal.receiver
+        and pairing.features.has(feature)
+    }
+  }
+}
+
 // The features that each sender and receiver should test.
 type ByPair = Map<(Text, Text), Map<Text, Prospect>>
 
 fn by_pair(remedies: Map<Text, Remedy>) -> ByPair {
   claim adds_nothing(result, remedies)
+  claim every feature, remedy in remedies { holds_all(result, feature, remedy.proposals) }
 
   var found: ByPair = Map()
   for feature, remedy in remedies {
     invariant adds_nothing(found, remedies)
+    invariant every done, other in remedies {
+      _rest.has(done) or holds_all(found, done, other.proposals)
+    }
 
-    for proposal in remedy.proposals {
+    spec before = found
+    for at, proposal in remedy.proposals {
       invariant adds_nothing(found, remedies)
+      invariant every pair, features in before {
+        every done, _ in features { found.has(pair) and found[pair].has(done) }
+      }
+
+      invariant holds_all(found, feature, remedy.proposals[..at])
 
       edit features = found.get_or_insert((proposal.sender, proposal.receiver), Map())
       features[feature] = proposal.prospect
@@ -115,6 +209,12 @@ fn by_pair(remedies: Map<Text, Remedy>) -> ByPair {
   found
 }
 
+spec fn holds_all(found: ByPair, feature: Text, proposals: [Proposal]) -> Bool {
+  every proposal in proposals {
+    found.get((proposal.sender, proposal.receiver)) is some(features) and features.has(feature)
+  }
+}
+
 spec fn adds_nothing(found: ByPair, remedies: Map<Text, Remedy>) -> Bool {
   every pair, features in found {
     every feature, _ in features { proposes(remedies, feature, pair.0, pair.1) }
@@ -122,12 +222,28 @@ spec fn adds_nothing(found: ByPair, remedies: Map<Text, Remedy>) -> Bool {
 }
 
 fn shortfalls(remedies: Map<Text, Remedy>) -> List<Shortfall> {
+  claim every shortfall in result { is_true_to(shortfall, remedies) }
+  claim every feature, remedy in remedies { is_reported(result, feature, remedy) }
+
   var found = List<Shortfall>()
   for feature, remedy in remedies {
+    invariant every done, other in remedies { _rest.has(done) or is_reported(found, done, other) }
+
     if remedy.senders > 0 or remedy.receivers > 0 {
       found.push(Shortfall { feature, senders: remedy.senders, receivers: remedy.receivers })
     }
   }
 
   found
+}
+
+spec fn is_true_to(shortfall: Shortfall, remedies: Map<Text, Remedy>) -> Bool {
+  remedies.get(shortfall.feature) is some(remedy)
+    and remedy.senders == shortfall.senders
+    and remedy.receivers == shortfall.receivers
+}
+
+spec fn is_reported(listed: [Shortfall], feature: Text, remedy: Remedy) -> Bool {
+  remedy.senders <= 0 and remedy.receivers <= 0
+    or any shortfall in listed { shortfall.feature == feature }
 }
