@@ -140,16 +140,25 @@ fn essential_features(dossier: Dossier) -> Levels {
 
   needs.spread_to_needs(edit essential, dossier)
   prove every name: Text {
-    every other, feature in dossier.features {
-      if not feature.is_optional and promises.depends_on(dossier, other, name) {
-        essential.is_marked(name)
-      }
-    }
+    if promises.is_essential(dossier, name) { essential.is_marked(name) }
   } by {
-    needs.needs_are_higher(dossier, essential, other, name)
+    reaches_essential(dossier, essential, name)
   }
 
   essential
+}
+
+proof fn reaches_essential(dossier: Dossier, marks: Levels, name: Text) {
+  require needs.rises_to_needs(dossier, marks)
+  require every other, feature in dossier.features { feature.is_optional or marks.is_marked(other) }
+  require promises.is_essential(dossier, name)
+  claim marks.is_marked(name)
+
+  prove every other, _ in dossier.features {
+    if promises.depends_on(dossier, other, name) { marks.of(other) <= marks.of(name) }
+  } by {
+    needs.needs_are_higher(dossier, marks, other, name)
+  }
 }
 
 fn unready_features(dossier: Dossier, supports: Map<Text, Support>, essential: Levels) -> Levels {
