@@ -30,7 +30,7 @@ fn receiver_node(family: Int) -> Int { 7 + 2 * family }
 // The positions of the fewest offers that meet both demands, in order. Of such choices it
 // takes one with the fewest pairs that failed, and then the best prospects. `offers` is best first.
 pub fn choose(offers: [Offer], senders: Demand, receivers: Demand) -> List<Int> {
-  (positions, edges) = test_edges(offers)
+  (positions, edges) = test_edges(offers, senders, receivers)
   network = network_of(edges, senders, receivers)
 
   no_singles = capacities(network, [senders.wanted, receivers.wanted, 0, 0])
@@ -55,13 +55,23 @@ fn cost(prospect: Prospect, tests: Int) -> u32 {
   u32(Int(prospect) * if prospect == :failed_before { tests } else { 1 })
 }
 
-// An edge for each double, and one for each family's best single, which is its first offer. The
-// first list has the position of each edge's offer.
-fn test_edges(offers: [Offer]) -> (List<Int>, List<(Int, Int)>) {
+// An edge for each double that could be chosen, and one for each family's best single, which is its
+// first offer. The first list has the position of each edge's offer.
+fn test_edges(
+  offers: [Offer],
+  senders: Demand,
+  receivers: Demand,
+) -> (List<Int>, List<(Int, Int)>) {
   var positions = List<Int>(), edges = List<(Int, Int)>(), next_sender = 0, next_receiver = 0
+
+  // A sender only needs its best `receivers.wanted` partners, since the rest of a choice can't take
+  // them all.
+  var partners = List.filled(senders.families, Set<Int>())
   for position, offer in offers {
     if offer.sender is some(sender) and offer.receiver is some(receiver) {
-      edges.push((sender_node(sender), receiver_node(receiver)))
+      if partners[sender].size < receivers.wanted and partners[sender].add(receiver) {
+        edges.push((sender_node(sender), receiver_node(receiver)))
+      }
     }
 
     if offer.sender == next_sender {
