@@ -35,6 +35,33 @@ test "a ready draft exits with 0" with scenarios {
   })
 }
 
+test "a report says when a cut isn't enough, and which role would still be short" with scenarios {
+  hopeless = small
+    .replace(`"f": {}`, `"f": {}, "g": {"optional": true}`)
+    .replace(`"senders": 1`, `"senders": 3`)
+    .replace(`"b": {}`, `"b": {"cannot_send": ["f", "g"], "cannot_receive": ["g"]}`)
+  report = """
+    d, revision 00: unready
+
+    Features
+      name  held to    senders  receivers  verdict
+      f     mandatory  1/3 a    1/1 b      unready
+      g     optional   0/2      0/2        unready
+
+    These optional features could be cut together, but that wouldn't leave a ready draft
+      g
+
+    Gaps that these implementations can't close
+      f  would still lack 2 senders and 0 receivers
+      g  would still lack 2 senders and 2 receivers
+
+    """
+
+  with_tool(() => {
+    expect run_command("-", input: hopeless) == CommandResult { exit_code: 1, stdout: report }
+  })
+}
+
 test "--json prints the library's report" with scenarios {
   with_tool(() => {
     printed = run_command("--json relay.json")

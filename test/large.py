@@ -6,7 +6,7 @@ import subprocess
 import time
 
 
-def review(title, features, implementations, tests, codebases=None, changes=()):
+def review(title, features, implementations, tests, codebases=None, changes=(), criteria=None):
     dossier = {
         "draft": title,
         "revisions": [{"name": "00"}, {"name": "01", "changes": list(changes)}],
@@ -14,6 +14,7 @@ def review(title, features, implementations, tests, codebases=None, changes=()):
         "implementations": implementations,
         "codebases": codebases or {},
         "tests": tests,
+        "criteria": criteria or {},
     }
     with open("dossier.json", "w") as file:
         json.dump(dossier, file)
@@ -58,6 +59,18 @@ def many_gaps():
     assert report["plan"]["shortfalls"] == []
 
 
+def large_quorum():
+    teams = {f"i{n}": {} for n in range(200)}
+    # Every pair has failed but those of a ring, which is all that the plan should use.
+    ring = {(f"i{n}", f"i{(n + 1) % 200}") for n in range(200)}
+    pairs = [(a, b) for a in teams for b in teams if (a, b) not in ring]
+    tests = [dict(passed("f", a, b), outcome="failed") for a, b in pairs]
+    criteria = {"mandatory": {"senders": 201, "receivers": 150}}
+    plan = review("large quorum", {"f": {}}, teams, tests, criteria=criteria)["plan"]
+    assert {(pairing["sender"], pairing["receiver"]) for pairing in plan["pairings"]} == ring
+    assert plan["shortfalls"] == [{"feature": "f", "senders": 1, "receivers": 0}]
+
+
 def long_chains():
     length = 50_000
     features = {f"f{n}": {"optional": True, "needs": [f"f{n + 1}"]} for n in range(length)}
@@ -74,4 +87,5 @@ def long_chains():
 
 many_tests()
 many_gaps()
+large_quorum()
 long_chains()

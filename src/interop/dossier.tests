@@ -47,6 +47,35 @@ test "a misspelled name is refused wherever it is" {
     == `test 1 names an unknown implementation, "lib"`
 }
 
+test "a slip in any one word of a dossier that uses every field is refused" {
+  full = valid
+    .replace(`"birch": {}`, `"birch": {"cannot_send": ["hello"], "cannot_receive": ["resume"]}`)
+    .replace(
+      `{"optional": {"senders": 1}}`,
+      `{"optional": {"senders": 1}, "mandatory": {"receivers": 3}, "needed_changes_outdate": true}`,
+    )
+  expect Dossier.from_json(full).validate() succeeds
+
+  // Every other part is inside quotes.
+  parts = full.split('"').map(part => Text(part))
+  var accepted = List<Text>()
+  for at in 1..parts.size by 2 {
+    var damaged = copy parts
+    damaged[at].add("x")
+    Dossier.from_json(damaged.join(`"`)).validate() catch _ { continue }
+    accepted.push(parts[at])
+  }
+
+  // Nothing refers to the draft's name or to this revision's, so they can be anything.
+  expect accepted == ["d", "01"]
+}
+
+test "a list that's given twice, or as null, isn't taken to be empty" {
+  expect refusal(`["lib"]`, `["lib"], "ancestors": []`)
+    == "implementations.ash.ancestors: appears twice"
+  expect refusal(`["lib"]`, "null") == "implementations.ash.ancestors: is null"
+}
+
 test "a name can't stand for two things" {
   expect refusal(`"01"`, `"00"`) == `revision "00" is listed twice`
   expect refusal(`"lib"`, `"ash"`) == `"ash" is both an implementation and a codebase`
