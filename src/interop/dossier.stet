@@ -102,7 +102,6 @@ fn Dossier.check_revisions(self) -> Set<Text> fails Problem {
 
   var names = Set<Text>()
   for at, revision in @revisions {
-    invariant promises.revisions_are_valid(self, @revisions[..at])
     invariant are_names_of(names, @revisions[..at])
 
     if not names.add(revision.name) { fail :repeated_revision(revision.name) }

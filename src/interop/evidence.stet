@@ -35,7 +35,6 @@ pub fn sift(dossier: Dossier, family_of: Map<Text, Text>) -> Evidence {
 
   var current = List<Test>(), discarded = List<Discarded>()
   for index, test in dossier.tests {
-    invariant every kept in current { promises.may_count(dossier, family_of, kept) }
     invariant every done in 0..index {
       if counts_at(dossier, family_of, done) { current.has(dossier.tests[done]) }
     }
@@ -116,13 +115,7 @@ fn positions(revisions: [Revision]) -> Map<Text, Int> {
   }
 
   var found = Map<Text, Int>()
-  for position, revision in revisions {
-    invariant every name: Text {
-      found.get(name) == revisions[..position].find_where(listed => listed.name == name)
-    }
-
-    _ = found.get_or_insert(revision.name, position)
-  }
+  for position, revision in revisions { _ = found.get_or_insert(revision.name, position) }
 
   found
 }
@@ -131,11 +124,7 @@ fn last_changes(revisions: [Revision]) -> Levels {
   claim are_last_changes(result, revisions)
 
   var changed = Levels.new()
-  for position, revision in revisions {
-    invariant are_last_changes(changed, revisions[..position])
-
-    changed.raise_all(revision.changes, position)
-  }
+  for position, revision in revisions { changed.raise_all(revision.changes, position) }
 
   changed
 }

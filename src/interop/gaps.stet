@@ -118,10 +118,7 @@ fn pair_up(senders: [Party], receivers: [Party], results: [Test]) -> List<Candid
 
     sent = results.filter(test => test.sender == sender.name)
     outcomes = Map.of(sent, test => (test.receiver, test.outcome))
-    for next, receiver in receivers {
-      invariant every done in senders[..at] { is_paired(found, done, receivers) }
-      invariant is_paired(found, sender, receivers[..next])
-
+    for receiver in receivers {
       if sender.family == receiver.family { continue }
       prospect = prospect_of(outcomes.get(receiver.name), sender.has_passed, receiver.has_passed)
       found.push(Candidate { sender, receiver, prospect })

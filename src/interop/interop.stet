@@ -136,6 +136,8 @@ pub fn review(dossier: Dossier) -> Report fails Problem {
   families = ancestry.families(dossier)
   sifted = evidence.sift(dossier, families)
   features = readiness.findings(dossier, families, sifted.current)
+
+  // A quorum is at least one sender, and a sender is only credited for a pass that counts.
   prove every name, finding in features {
     if finding.is_ready { promises.has_worked(dossier, families, name) }
   } by {

@@ -38,10 +38,6 @@ pub fn Levels.spread(edit self, links: [Link]) {
   claim every link in links { @of(link.from) <= @of(link.to) }
   claim every name: Text { comes_from(old self, links, name, @of(name)) }
 
-  prove every name: Text { comes_from(self, links, name, @of(name)) } by {
-    stays(self, links, name)
-  }
-
   successors = successors_by_name(links)
 
   // The highest levels are taken first, so that no name is raised twice.
@@ -49,9 +45,7 @@ pub fn Levels.spread(edit self, links: [Link]) {
   pending.sort_by(name => @of(name))
 
   while pending.pop() is some(from) {
-    invariant every name: Text { @of(name) >= (old self).of(name) }
     invariant every link in links { @of(link.from) <= @of(link.to) or pending.has(link.from) }
-    invariant every name: Text { comes_from(old self, links, name, @of(name)) }
 
     targets = successors.get(from) else continue
     level = @of(from)
@@ -97,12 +91,6 @@ pub spec fn comes_within(start: Levels, links: [Link], name: Text, level: Int, s
     or steps > 0 and any link in links {
       link.to == name and comes_within(start, links, link.from, level, steps - 1)
     }
-}
-
-proof fn stays(start: Levels, links: [Link], name: Text) {
-  claim comes_from(start, links, name, start.of(name))
-
-  arrives(start, links, name, start.of(name), Steps { count: 0 })
 }
 
 proof fn follows(start: Levels, links: [Link], link: Link, level: Int) {

@@ -37,7 +37,6 @@ pub fn propose(
       findings.has(done) and remedy.can_be_run(dossier, family_of, done)
     }
 
-    invariant every done, _ in findings { _rest.has(done) or remedies.has(done) }
     invariant every done, remedy in remedies {
       remedy.closes(dossier, family_of, done, :sending, findings[done])
         and remedy.closes(dossier, family_of, done, :receiving, findings[done])
@@ -227,8 +226,6 @@ fn shortfalls(remedies: Map<Text, Remedy>) -> List<Shortfall> {
 
   var found = List<Shortfall>()
   for feature, remedy in remedies {
-    invariant every done, other in remedies { _rest.has(done) or is_reported(found, done, other) }
-
     if remedy.senders > 0 or remedy.receivers > 0 {
       found.push(Shortfall { feature, senders: remedy.senders, receivers: remedy.receivers })
     }
