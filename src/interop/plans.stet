@@ -1,5 +1,7 @@
 // Gathers the tests that would close each feature's gap into pairings of implementations.
 
+part proofs/plans
+
 import ./dossier { Dossier, Test }
 import ./gaps { Gap, Proposal, Prospect }
 import ./promises { Role }
@@ -58,21 +60,6 @@ pub fn propose(
   plan
 }
 
-proof fn plan_closes(
-  dossier: Dossier,
-  family_of: Map<Text, Text>,
-  feature: Text,
-  role: Role,
-  finding: Finding,
-  remedy: Remedy,
-  plan: Plan,
-) {
-  require remedy.closes(dossier, family_of, feature, role, finding)
-  require is_listed(plan.pairings, feature, remedy.proposals)
-  require promises.shortfall_of(plan, feature, role) == max(remedy.lacking(role), 0)
-  claim promises.closes_gap(dossier, family_of, feature, role, finding, plan)
-}
-
 fn Remedy.of(
   dossier: Dossier,
   family_of: Map<Text, Text>,
@@ -95,58 +82,6 @@ fn Remedy.of(
   remedy
 }
 
-spec fn Remedy.lacking(self, role: Role) -> Int {
-  if role == :sending { @senders } else { @receivers }
-}
-
-spec fn Remedy.closes(
-  self,
-  dossier: Dossier,
-  family_of: Map<Text, Text>,
-  feature: Text,
-  role: Role,
-  finding: Finding,
-) -> Bool {
-  opaque
-  @lacking(role) >= 0 and any reached: Set<Text> {
-    @reaches(dossier, family_of, feature, role, finding, reached)
-  }
-}
-
-spec fn Remedy.reaches(
-  self,
-  dossier: Dossier,
-  family_of: Map<Text, Text>,
-  feature: Text,
-  role: Role,
-  finding: Finding,
-  reached: Set<Text>,
-) -> Bool {
-  promises.is_enough(dossier, family_of, feature, role, finding, reached, @lacking(role))
-    and every family in reached {
-      promises.shown_in(finding, role).has(family) or any proposal in @proposals {
-        family_of.get(promises.taker(role, proposal.sender, proposal.receiver)) == family
-      }
-    }
-}
-
-spec fn Remedy.can_be_run(
-  self,
-  dossier: Dossier,
-  family_of: Map<Text, Text>,
-  feature: Text,
-) -> Bool {
-  every proposal in @proposals {
-    promises.can_test(dossier, family_of, feature, proposal.sender, proposal.receiver)
-  }
-}
-
-spec fn proposes(remedies: Map<Text, Remedy>, feature: Text, sender: Text, receiver: Text) -> Bool {
-  remedies.has(feature) and any proposal in remedies[feature].proposals {
-    proposal.sender == sender and proposal.receiver == receiver
-  }
-}
-
 fn pairings(remedies: Map<Text, Remedy>, findings: Map<Text, Finding>) -> List<Pairing> {
   claim every pairing in result {
     every feature, _ in pairing.features {
@@ -165,16 +100,6 @@ fn pairings(remedies: Map<Text, Remedy>, findings: Map<Text, Finding>) -> List<P
     )
   )
   found
-}
-
-spec fn is_listed(listed: [Pairing], feature: Text, proposals: [Proposal]) -> Bool {
-  every proposal in proposals {
-    any pairing in listed {
-      pairing.sender == proposal.sender
-        and pairing.receiver == proposal.receiver
-        and pairing.features.has(feature)
-    }
-  }
 }
 
 // The features that each sender and receiver should test.
@@ -208,18 +133,6 @@ fn by_pair(remedies: Map<Text, Remedy>) -> ByPair {
   found
 }
 
-spec fn holds_all(found: ByPair, feature: Text, proposals: [Proposal]) -> Bool {
-  every proposal in proposals {
-    found.get((proposal.sender, proposal.receiver)) is some(features) and features.has(feature)
-  }
-}
-
-spec fn adds_nothing(found: ByPair, remedies: Map<Text, Remedy>) -> Bool {
-  every pair, features in found {
-    every feature, _ in features { proposes(remedies, feature, pair.0, pair.1) }
-  }
-}
-
 fn shortfalls(remedies: Map<Text, Remedy>) -> List<Shortfall> {
   claim every shortfall in result { is_true_to(shortfall, remedies) }
   claim every feature, remedy in remedies { is_reported(result, feature, remedy) }
@@ -232,15 +145,4 @@ fn shortfalls(remedies: Map<Text, Remedy>) -> List<Shortfall> {
   }
 
   found
-}
-
-spec fn is_true_to(shortfall: Shortfall, remedies: Map<Text, Remedy>) -> Bool {
-  remedies.get(shortfall.feature) is some(remedy)
-    and remedy.senders == shortfall.senders
-    and remedy.receivers == shortfall.receivers
-}
-
-spec fn is_reported(listed: [Shortfall], feature: Text, remedy: Remedy) -> Bool {
-  remedy.senders <= 0 and remedy.receivers <= 0
-    or any shortfall in listed { shortfall.feature == feature }
 }
