@@ -42,8 +42,8 @@ The last three fields may be left out. An unknown field or name is refused.
 - A feature is ready if its remaining passes show enough families sending and enough receiving, and
   all that it needs is ready. The draft is ready if every feature is.
 - The cut is every unready optional feature that no mandatory feature needs.
-- The pairings hold the fewest tests that would close each feature's gap, and prefer pairs that are
-  likely to pass. A gap that needs a new implementation is reported as such.
+- The pairings hold the fewest tests that would close each feature's gap, and of such sets of tests
+  the likeliest to pass. A gap that needs a new implementation is reported as such.
 
 [NOTES.md](NOTES.md) has the finer points.
 
@@ -66,22 +66,54 @@ fn main() {
 
 ## What's proved, and what's tested
 
-**Proved,** of every report that `review` returns:
+The claims are at the top of `review`, in [interop.stet](src/interop/interop.stet), and
+[promises.stet](src/interop/promises.stet) defines their terms. They start from a `Dossier` and end
+at a `Report`, so reading JSON and printing are outside them.
 
-- Each implementation and codebase is in the same family as its ancestors. A family is credited
-  with a role once, and only for a pass of that feature with another family.
-- A test never supports a feature that changed after the revision tested.
+**Proved,** of every call of `review` that doesn't panic:
+
+- A dossier is refused exactly when it has no features or no revisions, uses a name that isn't
+  listed as the right kind of thing, lists a revision twice, or lists a name as both an
+  implementation and a codebase.
+- Each implementation and codebase is in the same family as its ancestors.
+- A pass counts exactly when it's between two families, its feature hasn't changed since the
+  revision tested, and the pair has no newer result for it in that direction. With
+  `needed_changes_outdate`, nothing that the feature needs may have changed either, however
+  indirectly it's needed.
+- A family is credited with a role exactly when it took that role in a pass that counts, and only
+  once for each feature.
+- A feature is held to the mandatory criteria exactly when it's mandatory or a mandatory feature
+  needs it, however indirectly. Any other is held to the optional criteria, and its finding states
+  the quorum that applied.
+- A feature is ready exactly when it, and all that it needs, has enough senders and receivers. The
+  draft is ready exactly when every feature is.
 - A cut never removes a mandatory feature, a ready one, or anything that a remaining feature needs.
-- A feature is only ready if it has the senders and receivers that the criteria ask for, and all
-  that it needs is ready. The draft is ready exactly when every feature is.
+  It has every unready feature that's held to the optional criteria. If it's said to leave a ready
+  draft, every feature that remains is one that was found ready.
+- Each proposed test is between implementations of two families, and asks neither for a role that
+  it lacks.
+- The families that are credited already, with those in the proposed tests, meet each feature's
+  quorum in each role, or else the plan reports how many are missing. It only reports that when no
+  test that could be run would add a family in that role.
 
-**Only tested,** against a plain model on random dossiers: that the review is no stricter than it
-should be (unrelated implementations stay apart, good tests are kept, and all that could be ready
-or cut is); that superseded tests, and those outdated by a needed feature, are discarded; and that
-the proposed tests close the gaps and are the fewest that do.
+The proofs take the families from the report. That unrelated implementations stay in separate
+families is only tested.
 
-**Only tested,** by examples: reading JSON, refusing bad dossiers, which pairs are preferred, the
-printed report and the exit codes. test/large.py runs 225,000 tests, 100 implementations with 500
-untested features, and chains of 50,000 dependencies and ancestors. Each takes about a second.
+**Only tested,** against a plain model on random dossiers of up to five features and five
+implementations:
 
-**Checked at run time:** some lookups by name and some arithmetic. Only a bug could make those fail.
+- The families and their names, the reason for each discarded test, and each finding's `failures`
+  and `unready_needs`.
+- That a second review, after the cut is made or the proposed tests have passed, gives the verdict
+  that the first one foretold.
+- That the proposed tests are the fewest, and then the likeliest, by a search of every set of tests.
+  Each one's prospect is checked too, and so is the order of the pairings.
+
+**Only tested,** by examples: reading JSON, including that an unknown field is refused; which
+problem a refusal names; the printed report; and the exit codes. test/large.py runs 225,000 tests,
+100 implementations with 500 untested features, a quorum of 201 among 200 implementations, and
+chains of 50,000 dependencies and ancestors. Each takes about a second or less.
+
+**Checked at run time:** that each number in the criteria is at least 1, some lookups by name and
+some arithmetic. Only a bug could make the last two fail. That a review always ends, and never
+panics, is only tested.

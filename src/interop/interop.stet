@@ -115,7 +115,7 @@ pub fn review(dossier: Dossier) -> Report fails Problem {
     every name in result.cut.features { not result.features[name].is_ready }
   }
 
-  // Every feature that holds the draft up, and that it could do without, is.
+  // The cut has every feature that holds the draft up and that it could do without.
   claim if succeeds {
     every name, finding in result.features {
       finding.is_ready or promises.is_essential(dossier, name) or result.cut.features.has(name)
