@@ -25,6 +25,15 @@ test "a fork adds no sender and no receiver" {
   expect not review(draft).is_ready
 }
 
+test "code that borrows from two implementations only joins them if a third descends from it" {
+  var draft = Dossier { ..sample(), tests: both_ways("hello") }
+  draft.codebases["blend"] = Codebase { ancestors: ["a", "b"] }
+  expect review(draft).discarded.is_empty() and review(draft).is_ready
+
+  draft.implementations["c"].ancestors = ["blend"]
+  expect not review(draft).is_ready
+}
+
 test "an outdated pass doesn't make a feature ready" {
   var draft = Dossier { ..sample(), tests: [pass("a", "b", revision: "01"), pass("b", "a")] }
   expect review(draft).is_ready
