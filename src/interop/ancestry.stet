@@ -9,6 +9,7 @@ import ./promises
 pub fn families(dossier: Dossier) -> Map<Text, Text> {
   proved require promises.is_valid(dossier)
   claim promises.joins_relatives(dossier, result)
+  claim promises.joins_only_relatives(dossier, result)
 
   names = dossier.implementations.keys() + dossier.codebases.keys()
 

@@ -61,6 +61,9 @@ pub fn review(dossier: Dossier) -> Report fails Problem {
   // A misspelled name is refused, and a dossier with no such fault never is.
   claim succeeds == promises.is_valid(dossier)
 
+  // Independent teams are never taken for relatives.
+  claim if succeeds { promises.joins_only_relatives(dossier, result.families) }
+
   // Relatives count as one, and only their passes with other families count. A pass has to be up
   // to date, as does all that its feature needs, and has to be the pair's newest result.
   claim if succeeds { promises.joins_relatives(dossier, result.families) }

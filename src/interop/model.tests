@@ -84,16 +84,18 @@ fn lineage(draft: Dossier, name: Text) -> List<Text> {
   })
 }
 
-// The first listed of the implementations and codebases that count as one with this one.
+// The first listed of the implementations that count as one with this one. A codebase goes with
+// those that descend from it, and is alone if none does.
 fn family(draft: Dossier, name: Text) -> Text {
-  everyone = draft.implementations.keys() + draft.codebases.keys()
+  teams = draft.implementations.keys()
+  heir = teams.first_where(team => lineage(draft, team).has(name)) else return name
   kin = closure(
-    name,
-    one => everyone.filter(
+    heir,
+    one => teams.filter(
       other => lineage(draft, one).any(ancestor => lineage(draft, other).has(ancestor))
     ),
   )
-  everyone.filter(other => kin.has(other))[0]
+  teams.filter(team => kin.has(team))[0]
 }
 
 fn with_needs(draft: Dossier, feature: Text) -> List<Text> {

@@ -76,6 +76,55 @@ pub spec fn joins_relatives(dossier: Dossier, families: Map<Text, Text>) -> Bool
 // The length of a chain, which has no limit.
 pub spec data Steps { count: Int }
 
+// The dossier lists `parent` among the ancestors of this implementation or codebase.
+pub spec fn is_child(dossier: Dossier, child: Text, parent: Text) -> Bool {
+  dossier.implementations.has(child) and dossier.implementations[child].ancestors.has(parent)
+    or dossier.codebases.has(child) and dossier.codebases[child].ancestors.has(parent)
+}
+
+// It's that ancestor or its code came from there, however indirectly.
+pub spec fn descends_from(dossier: Dossier, name: Text, ancestor: Text) -> Bool {
+  opaque
+  any steps: Steps { descends_within(dossier, name, ancestor, steps.count) }
+}
+
+pub spec fn descends_within(dossier: Dossier, name: Text, ancestor: Text, steps: Int) -> Bool {
+  decreases max(steps, 0)
+
+  name == ancestor
+    or steps > 0 and any child: Text {
+      is_child(dossier, child, ancestor) and descends_within(dossier, name, child, steps - 1)
+    }
+}
+
+// The spec's rule: implementations that share a code ancestor count as one.
+pub spec fn counts_relatives_as_one(dossier: Dossier, families: Map<Text, Text>) -> Bool {
+  opaque
+  every one, _ in dossier.implementations {
+    every other, _ in dossier.implementations {
+      every ancestor: Text {
+        if descends_from(dossier, one, ancestor) and descends_from(dossier, other, ancestor) {
+          same_family(families, one, other)
+        }
+      }
+    }
+  }
+}
+
+// Two implementations are only in one family if that rule leaves no way to keep them apart.
+pub spec fn joins_only_relatives(dossier: Dossier, families: Map<Text, Text>) -> Bool {
+  opaque
+  every grouping: Map<Text, Text> {
+    every one, _ in dossier.implementations {
+      every other, _ in dossier.implementations {
+        if counts_relatives_as_one(dossier, grouping) and same_family(families, one, other) {
+          same_family(grouping, one, other)
+        }
+      }
+    }
+  }
+}
+
 // It's the other feature or needs it, however indirectly.
 pub spec fn depends_on(dossier: Dossier, feature: Text, other: Text) -> Bool {
   opaque
