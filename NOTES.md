@@ -15,7 +15,8 @@
 
 ## Rules that must always hold
 
-1. Implementations that share a code ancestor count as one, however remote the ancestor is.
+1. Implementations that share a code ancestor count as one, however remote the ancestor is. No
+   others are joined, except as that rule forces.
 2. A test never supports a feature that changed after the revision tested.
 3. A proposed cut never removes a mandatory feature, or anything that a remaining feature needs.
 4. A draft is never called ready while a feature lacks independent senders or receivers.
@@ -24,7 +25,8 @@
 
 ## Other rules
 
-- Families chain: if A shares code with B, and B with C, all three count as one.
+- Families chain: if implementation A shares code with B, and B with C, all three count as one.
+- A codebase that no implementation descends from joins nobody, and is a family by itself.
 - Features may need each other, and teams may have borrowed from each other. Cycles are accepted.
 - Of one pair's results for a feature in one direction, the one at the newest revision stands. At
   the same revision, the one listed last does. So a failure can withdraw a pass, and a pass a failure.

@@ -75,7 +75,9 @@ at a `Report`, so reading JSON and printing are outside them.
 - A dossier is refused exactly when it has no features or no revisions, uses a name that isn't
   listed as the right kind of thing, lists a revision twice, or lists a name as both an
   implementation and a codebase.
-- Each implementation and codebase is in the same family as its ancestors.
+- Each implementation is in the same family as all that it descends from, so those that share an
+  ancestor count as one, however remote it is. Two implementations are only in one family if that
+  rule leaves no way to keep them apart.
 - A pass counts exactly when it's between two families, its feature hasn't changed since the
   revision tested, and the pair has no newer result for it in that direction. With
   `needed_changes_outdate`, nothing that the feature needs may have changed either, however
@@ -96,14 +98,11 @@ at a `Report`, so reading JSON and printing are outside them.
   quorum in each role, or else the plan reports how many are missing. It only reports that when no
   test that could be run would add a family in that role.
 
-The proofs take the families from the report. That unrelated implementations stay in separate
-families is only tested.
-
 **Only tested,** against a plain model on random dossiers of up to five features and five
 implementations:
 
-- The families and their names, the reason for each discarded test, and each finding's `failures`
-  and `unready_needs`.
+- The families' names, the reason for each discarded test, and each finding's `failures` and
+  `unready_needs`.
 - That a second review, after the cut is made or the proposed tests have passed, gives the verdict
   that the first one foretold.
 - That the proposed tests are the fewest, and then the likeliest, by a search of every set of tests.

@@ -1,32 +1,54 @@
 // Sorts implementations into families. A family counts as one independent implementation.
 
+part proofs/ancestry
+
 import ./dossier { Dossier }
-import ./levels { Levels, Link }
-import ./promises
+import ./levels { Levels, Link, comes_from, comes_within }
+import ./promises { Steps, descends_from, descends_within, is_child }
 
 // The family of each implementation and codebase, which is named after its first listed member.
-// If A shares code with B, and B with C, all three are one family.
+// If implementation A shares code with B, and B with C, all three are one family.
 pub fn families(dossier: Dossier) -> Map<Text, Text> {
   proved require promises.is_valid(dossier)
-  claim promises.joins_relatives(dossier, result)
+  claim promises.joins_ancestors(dossier, result)
+  claim promises.counts_relatives_as_one(dossier, result)
   claim promises.joins_only_relatives(dossier, result)
 
   names = dossier.implementations.keys() + dossier.codebases.keys()
-
-  // The earlier a name is listed, the higher its level, so that it prevails in its family.
-  var ranks = Levels.new()
-  for index, name in names { ranks.raise(name, names.size - index) }
+  var ranks = rank_in_order(names)
+  spec start = ranks
   links = kinship(dossier)
   ranks.spread(links)
-  prove every name, implementation in dossier.implementations {
-    every ancestor in implementation.ancestors { ranks.of(name) == ranks.of(ancestor) }
+  family_of = name_by_rank(names, ranks)
+
+  prove every name, _ in dossier.implementations {
+    every ancestor: Text {
+      if descends_from(dossier, name, ancestor) { promises.same_family(family_of, name, ancestor) }
+    }
+  } by {
+    ranks_agree(dossier, links, ranks, name, ancestor)
   }
 
-  prove every name, codebase in dossier.codebases {
-    every ancestor in codebase.ancestors { ranks.of(name) == ranks.of(ancestor) }
+  prove every name, _ in dossier.implementations {
+    family_of.has(name) and is_tied(dossier, family_of[name], name)
+  } by {
+    traces_to_root(dossier, start, links, family_of[name], name, ranks.of(name))
   }
 
-  name_by_rank(names, ranks)
+  proof stay_apart(dossier, family_of)
+  family_of
+}
+
+// The earlier a name is listed, the higher its level, so that it prevails in its family.
+fn rank_in_order(names: [Text]) -> Levels {
+  claim every name in names { result.of(name) > 0 }
+  claim every name: Text {
+    result.of(name) == 0 or names.get(names.size - result.of(name)) == name
+  }
+
+  var ranks = Levels.new()
+  for index, name in names { ranks.raise(name, names.size - index) }
+  ranks
 }
 
 fn name_by_rank(names: [Text], ranks: Levels) -> Map<Text, Text> {
@@ -39,34 +61,50 @@ fn name_by_rank(names: [Text], ranks: Levels) -> Map<Text, Text> {
   family_of
 }
 
+// Links each name with its ancestors, both ways. A codebase that no implementation descends from is
+// left out, since borrowing from two teams doesn't make those two share any code.
 fn kinship(dossier: Dossier) -> List<Link> {
-  claim every name, implementation in dossier.implementations {
-    joins(result, name, implementation.ancestors)
+  claim has_all_kin(dossier, result)
+  claim every link in result { are_kin(dossier, link.from, link.to) }
+
+  upward = links_to_ancestors(dossier)
+  var in_use = Levels.new()
+  in_use.raise_all(dossier.implementations.keys(), 1)
+  spec start = in_use
+  in_use.spread(upward)
+  prove every name: Text { in_use.is_marked(name) == is_in_use(dossier, name) } by {
+    marks_those_in_use(dossier, start, upward, in_use, name)
   }
 
-  claim every name, codebase in dossier.codebases { joins(result, name, codebase.ancestors) }
+  both_ways(upward.filter(link => in_use.is_marked(link.from)))
+}
+
+fn both_ways(links: [Link]) -> List<Link> {
+  claim every link: Link {
+    result.has(link) == (links.has(link) or links.has(Link { from: link.to, to: link.from }))
+  }
+
+  links + links.map(link => Link { from: link.to, to: link.from })
+}
+
+fn links_to_ancestors(dossier: Dossier) -> List<Link> {
+  claim lead_to_ancestors(dossier, result)
 
   var links = List<Link>()
   for name, implementation in dossier.implementations {
-    link_both_ways(edit links, name, implementation.ancestors)
+    add_links(edit links, name, implementation.ancestors)
   }
 
-  for name, codebase in dossier.codebases { link_both_ways(edit links, name, codebase.ancestors) }
+  for name, codebase in dossier.codebases { add_links(edit links, name, codebase.ancestors) }
   links
 }
 
-spec fn joins(links: [Link], name: Text, ancestors: [Text]) -> Bool {
-  every ancestor in ancestors {
-    links.has(Link { from: name, to: ancestor }) and links.has(Link { from: ancestor, to: name })
-  }
-}
-
-fn link_both_ways(edit links: List<Link>, name: Text, ancestors: [Text]) {
-  claim joins(links, name, ancestors)
+fn add_links(edit links: List<Link>, from: Text, ancestors: [Text]) {
+  claim every to in ancestors { links.has(Link { from, to }) }
   claim every link in old links { links.has(link) }
-
-  for ancestor in ancestors {
-    links.push(Link { from: name, to: ancestor })
-    links.push(Link { from: ancestor, to: name })
+  claim every link in links {
+    (old links).has(link) or link.from == from and ancestors.has(link.to)
   }
+
+  for to in ancestors { links.push(Link { from, to }) }
 }

@@ -61,12 +61,13 @@ pub fn review(dossier: Dossier) -> Report fails Problem {
   // A misspelled name is refused, and a dossier with no such fault never is.
   claim succeeds == promises.is_valid(dossier)
 
-  // Independent teams are never taken for relatives.
+  // Relatives count as one, and independent teams are never taken for relatives.
+  claim if succeeds { promises.joins_ancestors(dossier, result.families) }
+  claim if succeeds { promises.counts_relatives_as_one(dossier, result.families) }
   claim if succeeds { promises.joins_only_relatives(dossier, result.families) }
 
-  // Relatives count as one, and only their passes with other families count. A pass has to be up
-  // to date, as does all that its feature needs, and has to be the pair's newest result.
-  claim if succeeds { promises.joins_relatives(dossier, result.families) }
+  // Only passes between two families count. A pass has to be up to date, as does all that its
+  // feature needs, and has to be the pair's newest result.
   claim if succeeds {
     every name, finding in result.features {
       promises.is_earned(finding.support, name, dossier.tests, result.families)

@@ -59,18 +59,8 @@ pub spec fn are_independent(families: Map<Text, Text>, one: Text, other: Text) -
   families.has(one) and families.has(other) and families[one] != families[other]
 }
 
-spec fn same_family(families: Map<Text, Text>, one: Text, other: Text) -> Bool {
+pub spec fn same_family(families: Map<Text, Text>, one: Text, other: Text) -> Bool {
   families.has(one) and families.get(one) == families.get(other)
-}
-
-// Every implementation and codebase is in the same family as each of its ancestors.
-pub spec fn joins_relatives(dossier: Dossier, families: Map<Text, Text>) -> Bool {
-  (every name, implementation in dossier.implementations {
-    every ancestor in implementation.ancestors { same_family(families, name, ancestor) }
-  })
-    and every name, codebase in dossier.codebases {
-      every ancestor in codebase.ancestors { same_family(families, name, ancestor) }
-    }
 }
 
 // The length of a chain, which has no limit.
@@ -95,6 +85,16 @@ pub spec fn descends_within(dossier: Dossier, name: Text, ancestor: Text, steps:
     or steps > 0 and any child: Text {
       is_child(dossier, child, ancestor) and descends_within(dossier, name, child, steps - 1)
     }
+}
+
+// Every implementation has a family, which is also that of all that it descends from.
+pub spec fn joins_ancestors(dossier: Dossier, families: Map<Text, Text>) -> Bool {
+  opaque
+  every name, _ in dossier.implementations {
+    every ancestor: Text {
+      if descends_from(dossier, name, ancestor) { same_family(families, name, ancestor) }
+    }
+  }
 }
 
 // The spec's rule: implementations that share a code ancestor count as one.
