@@ -90,8 +90,8 @@ at a `Report`, so reading JSON and printing are outside them.
 - A feature is ready exactly when it, and all that it needs, has enough senders and receivers. The
   draft is ready exactly when every feature is.
 - A cut never removes a mandatory feature, a ready one, or anything that a remaining feature needs.
-  It has every unready feature that's held to the optional criteria. If it's said to leave a ready
-  draft, every feature that remains is one that was found ready.
+  It has every unready feature that's held to the optional criteria. It's said to leave a ready
+  draft exactly when some feature remains, and every one that does was found ready.
 - Each proposed test is between implementations of two families, and asks neither for a role that
   it lacks.
 - The families that are credited already, with those in the proposed tests, meet each feature's

@@ -1,5 +1,6 @@
 // Proposes optional features to drop from the draft.
 
+import ./promises
 import ./readiness { Finding }
 
 pub data Cut {
@@ -14,9 +15,7 @@ pub fn propose(findings: Map<Text, Finding>) -> Cut {
     result.features.has(name) == (findings.has(name) and should_cut(findings[name]))
   }
 
-  claim if result.leaves_ready {
-    every _, finding in findings { finding.is_ready or should_cut(finding) }
-  }
+  claim result.leaves_ready == promises.leaves_ready(findings, result.features)
 
   Cut {
     features: findings.filter((_, finding) => should_cut(finding)).keys(),

@@ -98,8 +98,10 @@ pub fn review(dossier: Dossier) -> Report fails Problem {
 
   // A cut leaves a draft that's whole.
   claim if succeeds { promises.is_safe_cut(dossier, result.cut.features) }
-  claim if succeeds and result.cut.leaves_ready {
-    every name, finding in result.features { finding.is_ready or result.cut.features.has(name) }
+
+  // It's said to leave a ready draft exactly when something remains, and all that remains is ready.
+  claim if succeeds {
+    result.cut.leaves_ready == promises.leaves_ready(result.features, result.cut.features)
   }
 
   // Whatever the criteria, a feature never advances unless it has worked as it's now written.

@@ -315,6 +315,12 @@ pub spec fn is_safe_cut(dossier: Dossier, cut: [Text]) -> Bool {
   }
 }
 
+// Some feature remains after the cut, and each one that does is ready.
+pub spec fn leaves_ready(findings: Map<Text, Finding>, cut: [Text]) -> Bool {
+  (any name, _ in findings { not cut.has(name) })
+    and every name, finding in findings { finding.is_ready or cut.has(name) }
+}
+
 // They're implementations of two families, and neither is asked to take a role that it lacks.
 pub spec fn can_test(
   dossier: Dossier,
