@@ -84,6 +84,7 @@ at a `Report`, so reading JSON and printing are outside them.
   indirectly it's needed.
 - A family is credited with a role exactly when it took that role in a pass that counts, and only
   once for each feature.
+- A failure that meets the same conditions as a pass that counts is among its feature's `failures`.
 - A feature is held to the mandatory criteria exactly when it's mandatory or a mandatory feature
   needs it, however indirectly. Any other is held to the optional criteria, and its finding states
   the quorum that applied.
@@ -101,8 +102,8 @@ at a `Report`, so reading JSON and printing are outside them.
 **Only tested,** against a plain model on random dossiers of up to five features and five
 implementations:
 
-- The families' names, the reason for each discarded test, and each finding's `failures` and
-  `unready_needs`.
+- The families' names, the reason for each discarded test, each finding's `unready_needs`, and that
+  its `failures` has no others.
 - That a second review, after the cut is made or the proposed tests have passed, gives the verdict
   that the first one foretold.
 - That the proposed tests are the fewest, and then the likeliest, by a search of every set of tests.

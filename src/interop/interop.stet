@@ -87,6 +87,16 @@ pub fn review(dossier: Dossier) -> Report fails Problem {
     }
   }
 
+  // A failure doesn't block a feature, so the chair has to see each one that counts.
+  claim if succeeds {
+    every index, test in dossier.tests {
+      if test.outcome == :failed and promises.counts_at(dossier, result.families, index) {
+        result.features.has(test.feature)
+          and result.features[test.feature].support.failures.has(test)
+      }
+    }
+  }
+
   // Nothing is ready without the quorum that the dossier sets for it, and nothing else holds it up.
   claim if succeeds { promises.states_criteria(dossier, result.features) }
   claim if succeeds { promises.is_unready_only_for_cause(dossier, result.features) }

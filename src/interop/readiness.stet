@@ -50,6 +50,8 @@ pub fn findings(
     result.has(test.feature)
       and if test.outcome == :passed {
         promises.is_credited(result[test.feature].support, test, family_of)
+      } else {
+        result[test.feature].support.failures.has(test)
       }
   }
 
@@ -112,6 +114,8 @@ spec fn is_tallied(supports: Map<Text, Support>, test: Test, family_of: Map<Text
   supports.has(test.feature)
     and if test.outcome == :passed {
       promises.is_credited(supports[test.feature], test, family_of)
+    } else {
+      supports[test.feature].failures.has(test)
     }
 }
 
