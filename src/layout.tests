@@ -1,0 +1,72 @@
+import interop { Criteria, Dossier, Feature, Implementation, Outcome, Quorum, Revision }
+
+fn result(
+  feature: Str,
+  sender: Str,
+  receiver: Str,
+  outcome: Outcome,
+  revision: Str = "01",
+) -> Test {
+  Test { feature, sender, receiver, revision, outcome }
+}
+
+// Only a -> b can test the unready features, so there is just one possible plan.
+fn crowded() -> Dossier {
+  all: List<Text> = ["hello", "auth", "keys", "ping"]
+  Dossier {
+    draft: "crowded",
+    revisions: [Revision { name: "00" }, Revision { name: "01", changes: ["keys"] }],
+    features: Map.of_pairs([
+      ("hello", Feature { needs: ["auth", "keys"] }),
+      ("auth", Feature { is_optional: true }),
+      ("keys", Feature {}),
+      ("ping", Feature { is_optional: true }),
+    ]),
+    implementations: Map.of_pairs([
+      ("a", Implementation { cannot_receive: all }),
+      ("b", Implementation { cannot_send: all }),
+      ("fork", Implementation { ancestors: ["a"], cannot_send: all[..3], cannot_receive: all }),
+    ]),
+    tests: [
+      result("hello", "a", "b", :passed, "00"),
+      result("auth", "a", "b", :passed),
+      result("auth", "a", "b", :failed),
+      result("ping", "a", "b", :passed),
+      result("ping", "fork", "b", :failed),
+    ],
+    criteria: Criteria {
+      mandatory: Quorum { senders: 1, receivers: 1 },
+      optional: Quorum { senders: 1, receivers: 1 },
+    },
+  }
+}
+
+test "every need, proposed test, relative and failure is printed, even a ready feature's" {
+  expect text(interop.review(crowded())) == """
+    crowded, revision 01: unready
+
+    Features
+      name   held to    senders  receivers  verdict
+      hello  mandatory  0/1      0/1        unready, waits for auth, keys
+      auth   mandatory  0/1      0/1        unready
+      keys   mandatory  0/1      0/1        unready
+      ping   optional   1/1 a    1/1 b      ready
+
+    Pairings to test next
+      a -> b  hello  passed on an older revision
+      a -> b  auth   failed last time, so it may need a fix first
+      a -> b  keys   neither has passed in its role
+
+    Counted as one implementation
+      a, fork
+
+    Current failures
+      auth  a -> b     failed at 01
+      ping  fork -> b  failed at 01
+
+    Discarded tests
+      #1  hello  a -> b  passed at 00  something that the feature needs has changed since
+      #2  auth   a -> b  passed at 01  there's a newer result
+
+    """
+}
