@@ -38,8 +38,6 @@ proof fn chain_descends(dossier: Dossier, name: Text, ancestor: Text, steps: Ste
 
 proof fn descends_from_itself(dossier: Dossier, name: Text) {
   claim descends_from(dossier, name, name)
-
-  chain_descends(dossier, name, name, Steps { count: 0 })
 }
 
 proof fn extend(dossier: Dossier, name: Text, child: Text, parent: Text) {
@@ -101,7 +99,6 @@ proof fn in_use_within(
   claim is_in_use(dossier, name)
   decreases steps
 
-  descends_from_itself(dossier, name)
   prove every link in links {
     if steps > 0 and link.to == name and comes_within(start, links, link.from, level, steps - 1) {
       is_in_use(dossier, name)
@@ -138,7 +135,6 @@ proof fn rises_within(
     }
   } by {
     rises_within(dossier, links, marks, name, child, steps - 1)
-    prove links.has(Link { from: child, to: ancestor })
   }
 }
 
@@ -182,10 +178,6 @@ proof fn agree_within(
     }
   } by {
     agree_within(dossier, links, ranks, name, child, steps - 1)
-    chain_descends(dossier, name, child, Steps { count: steps - 1 })
-    prove are_kin(dossier, child, ancestor) and are_kin(dossier, ancestor, child)
-    prove links.has(Link { from: child, to: ancestor })
-    prove links.has(Link { from: ancestor, to: child })
   }
 }
 
@@ -237,6 +229,7 @@ proof fn parent_is_tied(dossier: Dossier, child: Text, parent: Text) {
       }
     }
   } by {
+    // The child's heir is the parent's too, so both go wherever that heir does.
     extend(dossier, heir, child, parent)
     heirs_agree(dossier, grouping, heir, child, group)
     heirs_agree(dossier, grouping, heir, parent, group)
@@ -285,6 +278,8 @@ proof fn tied_within(
     }
   } by {
     tied_within(dossier, start, links, root, link.from, rank, steps - 1)
+
+    // The link may lead up or down.
     if inherits(dossier, link.from, name) {
       parent_is_tied(dossier, link.from, name)
     } else {
@@ -310,6 +305,7 @@ proof fn stay_apart(dossier: Dossier, family_of: Map<Text, Text>) {
       }
     }
   } by {
+    // Each is its own heir, so the group that holds one holds the other.
     descends_from_itself(dossier, one)
     descends_from_itself(dossier, other)
     heirs_agree(dossier, grouping, one, one, grouping.get(one) else one)
