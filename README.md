@@ -47,6 +47,9 @@ The last three fields may be left out. An unknown field or name is refused.
 
 [NOTES.md](NOTES.md) has the finer points.
 
+Planning looks at every pair of implementations, for each feature with a gap. That takes about
+100 MB of memory for 1,000 implementations, and 1.7 GB for 4,000.
+
 ## The library
 
 In your own project, add this one's src/interop, as in `stet add ../interop/src/interop wg/interop`.
