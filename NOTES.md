@@ -2,28 +2,7 @@
 
 ## Open questions about the spec
 
-- **Does a change to a feature outdate the tests of the features that need it?** The spec only
-  rules out tests of the changed feature. The safer answer, yes, is the default, and a group can
-  set `needed_changes_outdate` to false.
-- **What are the group's criteria?** The spec doesn't say. Here they are a number of independent
-  senders and of independent receivers, for mandatory and for optional features. All are 2 unless
-  the chair says otherwise.
-- **Should a failure between one pair block a feature that enough others pass?** Here it doesn't.
-  It supports nothing, and the report shows it so that the chair can judge. So a feature is ready
-  if two of ten teams pass with each other, even if every other pair fails.
-- **Which criteria apply to an optional feature that a mandatory one needs?** Everyone has to
-  implement it, so here it's held to the criteria for mandatory features, even if the group set
-  those lower than the optional ones. It could be held to both.
-- **Should a hybrid join the teams that it borrowed from?** Here an implementation that descends
-  from two unrelated ones makes all three count as one, even if it has run no tests. The two could
-  instead stay apart wherever the hybrid's results aren't used.
-- **Should a pass count once its implementation says `cannot_send` or `cannot_receive`?** Here it
-  does, so a draft can be ready on a role that a team has dropped. It could be discarded instead.
-- **Should suspicious ancestry be refused?** Names are compared exactly, so if `lib` and `Lib` are
-  both listed, their forks count as two. A codebase with one descendant or none is accepted too,
-  though it may mean that an ancestor was left out.
-- **Will a dossier ever list thousands of implementations?** Here it's assumed not to, and the
-  planner looks at every pair. README.md has what that costs.
+None.
 
 ## Rules that must always hold
 
@@ -34,6 +13,33 @@
 4. A draft is never called ready while a feature lacks independent senders or receivers.
 5. If the proposed tests pass, every gap that the listed implementations can close is closed.
 6. A name that isn't listed is refused, so that a misspelling can't pass for something new.
+7. Nobody is booked twice in a round, or in a round that they miss.
+8. If the booked tests pass and are added to the dossier, the next review says exactly what was
+   forecast.
+9. A booking is never evidence: an event changes neither the exit code nor the rest of the report.
+
+## Rules that the owner has settled
+
+- A change to a feature outdates the tests of the features that need it, unless the group sets
+  `needed_changes_outdate` to false.
+- The criteria are a number of independent senders and of independent receivers, for mandatory and
+  for optional features. All are 2 unless the chair says otherwise.
+- A failure supports nothing and blocks nothing, and the report shows it so that the chair can
+  judge. So a feature is ready if two of ten teams pass with each other, even if every other pair
+  fails.
+- An optional feature that a mandatory one needs is held to the criteria for mandatory features
+  alone, even if the group set those lower than the optional ones.
+- An implementation that descends from two unrelated ones makes all three count as one, even if it
+  has run no tests.
+- A pass still counts after its implementation says `cannot_send` or `cannot_receive`.
+- Suspicious ancestry is accepted. Names are compared exactly, so if `lib` and `Lib` are both
+  listed, their forks count as two. A codebase may have one descendant, or none.
+- A dossier doesn't list thousands of implementations, so planning may look at every pair.
+- In the pairings, fewer tests come before likelier ones. A pair that failed is proposed again only
+  if that saves a test or narrows a gap, and is marked as having failed. After that, a feature's
+  tests have the best prospects in total, where each prospect is one step worse than the one before.
+- Outdated results, and those within a family, still count toward a test's prospect. A pass that a
+  failure withdrew doesn't.
 
 ## Other rules
 
@@ -49,12 +55,14 @@
   ready draft. Each number in the criteria is at least 1.
 - A cut is proposed even if the draft would stay unready, and the report says so. Tests are proposed
   for the features in it too, so that the group can choose.
-- Fewer tests come before likelier ones. A pair that failed is proposed again only if that saves a
-  test or narrows a gap, and is marked as having failed. After that, a feature's tests have the best
-  prospects in total, where each prospect is one step worse than the one before.
-- Outdated results, and those within a family, still count toward a proposed test's prospect. A pass
-  that a failure withdrew doesn't.
 - To make a cut, the chair also removes its features from `tests`, `changes`, `cannot_send` and
   `cannot_receive`, or the dossier is refused.
 - The pairings that help the most mandatory features, and features that those need, are listed
   first. The number of pairings isn't minimized, only the number of tests.
+- A meeting's sum of steps counts from the best prospect: `passed_before` is 0, and `failed_before`
+  is 4. That matters when two meetings of equal worth have different numbers of tests.
+- A forecast's shortfalls are what each feature would lack of its own quorum after the event. The
+  next review shows those in its features, and not in its plan, which supposes still more tests.
+- A forecast supposes that the results go at the end of `tests`, as the last to be run.
+- `"event": null` is refused, as a null is in any other field. An event with no rounds still has a
+  timetable, which says so, and a forecast.
