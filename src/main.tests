@@ -99,3 +99,33 @@ test "a damaged dossier is reviewed or refused, and never panics" (position: u16
   report = interop.review(Dossier.from_json(source)) catch interop.Problem(_) { return }
   expect layout.text(report).contains("Features")
 }
+
+fn relay_with(event: Str) -> Text {
+  relay.replace(`"tests": [`, `"event": ` + event + `, "tests": [`)
+}
+
+const relay_event = `{"tests_per_meeting": 2, "rounds": [`
+  + `{"name": "am", "present": ["cedar", "birch", "ash-go"]},`
+  + `{"name": "pm", "present": ["ash", "birch"]}]}`
+
+test "a faulty event is refused, with a message that names the fault" with scenarios {
+  faults = [
+    (": 2", ": 0", "event.tests_per_meeting: must be at least 1"),
+    (`"tests_per_meeting": 2,`, "", "event.tests_per_meeting: is needed"),
+    (`"pm"`, `"am"`, `round "am" is listed twice`),
+    (`["ash", "birch"]`, `["brich"]`, `round "pm" names an unknown implementation, "brich"`),
+    (`["ash", "birch"]`, `["librelay"]`, `round "pm" names an unknown implementation, "librelay"`),
+    (
+      "present",
+      "presnt",
+      "event.rounds[0].presnt: line 22: presnt isn't allowed here. Did you mean present?",
+    ),
+  ]
+
+  with_tool(() => {
+    for (before, after, message) in faults {
+      expect run_command("-", input: relay_with(relay_event.replace(before, after)))
+        == CommandResult { exit_code: 2, stderr: "interop: {message}\n" }
+    }
+  })
+}

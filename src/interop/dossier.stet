@@ -11,6 +11,7 @@ pub data Dossier {
   codebases: Map<Text, Codebase> = Map(),
   tests: List<Test> = [],  // In the order that they were run.
   criteria: Criteria = Criteria {},
+  event: Event? = none,
 }
 
 // `changes` lists the features that this revision altered or introduced.
@@ -45,7 +46,13 @@ pub data Quorum { senders: Count = 2, receivers: Count = 2 }
 
 pub type Count = Int where it >= 1
 
-pub Dossier is Json
+// An interop event to draw up a timetable for.
+pub data Event { tests_per_meeting: Count, rounds: List<Round> }
+
+// `present` lists implementations, in any order and perhaps with repeats.
+pub data Round { name: Text, present: List<Text> }
+
+pub Dossier is Json { null_is_none = false }
 pub Feature is Json { is_optional as "optional" }
 
 // Why a dossier can't be reviewed.
@@ -54,6 +61,7 @@ pub type Problem =
   | no_revisions
   | no_features
   | repeated_revision(Text)
+  | repeated_round(Text)
   | implementation_and_codebase(Text)
   | unknown(kind: Kind, name: Text, place: Text)
 
@@ -66,6 +74,7 @@ pub Problem is Shown {
       :no_revisions => "the draft has no revisions"
       :no_features => "the draft has no features"
       :repeated_revision(name) => "revision {json.quote(name)} is listed twice"
+      :repeated_round(name) => "round {json.quote(name)} is listed twice"
       :implementation_and_codebase(name) =>
         "{json.quote(name)} is both an implementation and a codebase"
       :unknown(kind, name, place) => "{place} names an unknown {kind.name}, {json.quote(name)}"
@@ -93,6 +102,7 @@ pub fn Dossier.validate(self) fails Problem {
   @check_implementations()
   @check_codebases()
   @check_tests(revisions)
+  if @event is some(event) { @check_rounds(event.rounds) }
 }
 
 // Returns their names.
@@ -147,6 +157,20 @@ fn Dossier.check_tests(self, revisions: Set<Text>) fails Problem {
     if not revisions.has(test.revision) { fail :unknown(:revision, test.revision, place) }
     for name in [test.sender, test.receiver] {
       if not @implementations.has(name) { fail :unknown(:implementation, name, place) }
+    }
+  }
+}
+
+fn Dossier.check_rounds(self, rounds: [Round]) fails Problem {
+  claim succeeds == promises.rounds_are_valid(self, rounds)
+
+  var names = Set<Text>()
+  for round in rounds {
+    if not names.add(round.name) { fail :repeated_round(round.name) }
+    for name in round.present {
+      if not @implementations.has(name) {
+        fail :unknown(:implementation, name, "round {json.quote(round.name)}")
+      }
     }
   }
 }

@@ -54,6 +54,10 @@ test "a slip in any one word of a dossier that uses every field is refused" {
       `{"optional": {"senders": 1}}`,
       `{"optional": {"senders": 1}, "mandatory": {"receivers": 3}, "needed_changes_outdate": true}`,
     )
+    .replace(
+      `"draft": "d",`,
+      `"draft": "d", "event": {"tests_per_meeting": 1, "rounds": [{"name": "am", "present": ["ash"]}]},`,
+    )
   expect Dossier.from_json(full).validate() succeeds
 
   // Every other part is inside quotes.
@@ -66,8 +70,8 @@ test "a slip in any one word of a dossier that uses every field is refused" {
     accepted.push(parts[at])
   }
 
-  // Nothing refers to the draft's name or to this revision's, so they can be anything.
-  expect accepted == ["d", "01"]
+  // Nothing refers to the name of the draft, the round or this revision, so they can be anything.
+  expect accepted == ["d", "am", "01"]
 }
 
 test "a list that's given twice, or as null, isn't taken to be empty" {
@@ -97,4 +101,30 @@ test "an empty draft is refused, since it would be ready with no evidence" {
 test "broken JSON is refused with its position" {
   expect refusal(`"draft": "d",`, `"draft": "d"`)
     == "must be JSON, but has a syntax error at line 3, column 3"
+}
+
+fn event_refusal(event: Str) -> Text {
+  refusal(`"draft": "d",`, `"draft": "d", "event": ` + event + ",")
+}
+
+fn rounds_refusal(rounds: Str) -> Text {
+  event_refusal(`{"tests_per_meeting": 1, "rounds": [` + rounds + "]}")
+}
+
+test "an event's lists may be empty, and someone may be present twice" {
+  expect rounds_refusal(
+    each(
+      "",
+      `{"name": "am", "present": []}`,
+      `{"name": "am", "present": ["birch", "ash", "birch"]}`,
+    )
+  ) == "accepted"
+}
+
+test "each of an event's fields is required" {
+  expect event_refusal("null") == "event: is null"
+  expect event_refusal(`{"rounds": []}`) == "event.tests_per_meeting: is needed"
+  expect event_refusal(`{"tests_per_meeting": 1}`) == "event.rounds: is needed"
+  expect rounds_refusal(`{"present": []}`) == "event.rounds[0].name: is needed"
+  expect rounds_refusal(`{"name": "am"}`) == "event.rounds[0].present: is needed"
 }

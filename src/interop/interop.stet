@@ -27,6 +27,8 @@ pub type Outcome = input.Outcome
 pub type Criteria = input.Criteria
 pub type Quorum = input.Quorum
 pub type Count = input.Count
+pub type Event = input.Event
+pub type Round = input.Round
 
 // Why it may be refused.
 pub type Problem = input.Problem

@@ -1,7 +1,7 @@
 // The rules that a review keeps, in terms of what the chair wrote. They're only for claims, and
 // share no code with the review.
 
-import ./dossier { Dossier, Quorum, Revision, Test }
+import ./dossier { Dossier, Quorum, Revision, Round, Test }
 import ./plans { Pairing, Plan }
 import ./readiness { Finding, Support }
 
@@ -13,6 +13,7 @@ pub spec fn is_valid(dossier: Dossier) -> Bool {
     and (every _, feature in dossier.features { are_features(dossier, feature.needs) })
     and implementations_are_valid(dossier)
     and codebases_are_valid(dossier)
+    and (if dossier.event is some(event) { rounds_are_valid(dossier, event.rounds) })
     and every test in dossier.tests { names_are_listed(dossier, test) }
 }
 
@@ -34,6 +35,13 @@ pub spec fn implementations_are_valid(dossier: Dossier) -> Bool {
 pub spec fn codebases_are_valid(dossier: Dossier) -> Bool {
   every name, codebase in dossier.codebases {
     not dossier.implementations.has(name) and are_ancestors(dossier, codebase.ancestors)
+  }
+}
+
+pub spec fn rounds_are_valid(dossier: Dossier, rounds: [Round]) -> Bool {
+  every at, round in rounds {
+    (every name in round.present { dossier.implementations.has(name) })
+      and every earlier in 0..at { rounds[earlier].name != round.name }
   }
 }
 
