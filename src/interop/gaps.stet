@@ -31,6 +31,31 @@ pub fn Gap.of(finding: Finding) -> Gap {
 
 pub fn Gap.is_open(self) -> Bool { @senders.missing > 0 or @receivers.missing > 0 }
 
+// Which of a test's two roles would give its feature a family that it still needs.
+pub data Worth { adds_sender: Bool, adds_receiver: Bool }
+
+pub fn Worth.count(self) -> Int { Int(@adds_sender) + Int(@adds_receiver) }
+
+// The worth of a test from one family to another.
+pub fn Gap.worth(self, sender: Str, receiver: Str) -> Worth {
+  Worth { adds_sender: @senders.wants(sender), adds_receiver: @receivers.wants(receiver) }
+}
+
+// What's left of a test's worth once its reverse has passed. That puts the other family in each
+// role, so it only matters where it takes the last place.
+pub fn Gap.worth_after(self, reverse_worth: Worth, worth: Worth) -> Worth {
+  Worth {
+    adds_sender: worth.adds_sender and @senders.missing > Int(reverse_worth.adds_sender),
+    adds_receiver: worth.adds_receiver and @receivers.missing > Int(reverse_worth.adds_receiver),
+  }
+}
+
+// Supposes that a test from one family to another passes.
+pub fn Gap.fill(edit self, sender: Str, receiver: Str) {
+  @senders.fill(sender)
+  @receivers.fill(receiver)
+}
+
 fn RoleGap.of(shown: Set<Text>, quorum: Int) -> RoleGap {
   RoleGap { shown, missing: max(quorum - shown.size, 0) }
 }
@@ -46,6 +71,10 @@ fn RoleGap.fill(edit self, family: Str) {
 
 // A test that could be run.
 pub type Candidate { sender: Party, receiver: Party, prospect: Prospect }
+
+pub fn Candidate.proposal(self) -> Proposal {
+  Proposal { sender: @sender.name, receiver: @receiver.name, prospect: @prospect }
+}
 
 // An implementation in one role, and whether any pair's newest result has it passing there.
 type Party { name: Str, family: Str, has_passed: Bool }
@@ -167,13 +196,8 @@ fn Gap.narrow(edit self, candidates: [Candidate]) -> List<Proposal> {
     invariant @wants_none(candidates[..at])
 
     if @senders.wants(candidate.sender.family) or @receivers.wants(candidate.receiver.family) {
-      @senders.fill(candidate.sender.family)
-      @receivers.fill(candidate.receiver.family)
-      proposals.push(Proposal {
-        sender: candidate.sender.name,
-        receiver: candidate.receiver.name,
-        prospect: candidate.prospect,
-      })
+      @fill(candidate.sender.family, candidate.receiver.family)
+      proposals.push(candidate.proposal())
     }
   }
 

@@ -15,6 +15,7 @@ import ./gaps
 import ./plans
 import ./promises
 import ./readiness
+import ./timetables
 
 // What the chair supplies.
 pub type Dossier = input.Dossier
@@ -44,6 +45,9 @@ pub type Prospect = gaps.Prospect
 pub type Shortfall = plans.Shortfall
 pub type Discarded = evidence.Discarded
 pub type Reason = evidence.Reason
+pub type BookedRound = timetables.BookedRound
+pub type Meeting = timetables.Meeting
+pub type Booking = timetables.Booking
 
 pub data Report {
   draft: Text,
@@ -54,7 +58,10 @@ pub data Report {
   plan: Plan,
   families: Map<Text, Text>,  // The family of each implementation and codebase.
   discarded: List<Discarded>,
+  event: Timetable? = none,  // Only if the dossier has an event.
 }
+
+pub data Timetable { rounds: List<BookedRound> }
 
 pub Report is Json
 
@@ -165,6 +172,12 @@ pub fn review(dossier: Dossier) -> Report fails Problem {
     prove sifted.current.has(finding.support.passes[0])
   }
 
+  var timetable: Timetable? = none
+  if dossier.event is some(event) {
+    rounds = timetables.draw_up(dossier, event, families, features, sifted.newest)
+    timetable = Timetable { rounds }
+  }
+
   Report {
     draft: dossier.draft,
     revision: dossier.revisions[dossier.revisions.size - 1].name,
@@ -174,5 +187,6 @@ pub fn review(dossier: Dossier) -> Report fails Problem {
     features,
     families,
     discarded: sifted.discarded,
+    event: timetable,
   }
 }

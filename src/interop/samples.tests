@@ -1,6 +1,6 @@
 // Short ways to write a dossier in a test.
 
-import ./dossier { Dossier, Feature, Implementation, Revision, Test }
+import ./dossier { Dossier, Event, Feature, Implementation, Revision, Round, Test }
 
 // Three revisions, one mandatory feature, four unrelated implementations and no tests.
 pub fn sample() -> Dossier {
@@ -22,3 +22,16 @@ pub fn failure(sender: Str, receiver: Str, feature: Str = "hello", revision: Str
 
 // Tests that meet the default criteria for a feature.
 pub fn both_ways(feature: Str) -> List<Test> { [pass("a", "b", feature), pass("b", "a", feature)] }
+
+// Mandatory features and unrelated implementations, all of which come to each round of an event.
+pub fn with_event(features: [Text], teams: [Text], limit: Int, rounds: Int = 1) -> Dossier {
+  Dossier {
+    ..sample(),
+    features: Map.of(features, name => (name, Feature {})),
+    implementations: Map.of(teams, name => (name, Implementation {})),
+    event: Event {
+      tests_per_meeting: limit,
+      rounds: List.filled_by(rounds, n => Round { name: "r{n}", present: teams }),
+    },
+  }
+}

@@ -1,0 +1,80 @@
+import ./dossier { Codebase, Implementation, Quorum, Round }
+import ./interop { Timetable, review }
+import ./samples { failure, pass, with_event }
+
+fn timetable(draft: Dossier) -> Timetable { review(draft).event else panic("it has an event") }
+
+// A line for each round, with a bar between its meetings.
+fn booked(draft: Dossier) -> List<Text> {
+  timetable(draft).rounds
+    .map(round => round.meetings.map(meeting => meeting.tests.map(describe).join(", ")).join(" | "))
+}
+
+fn describe(test: Booking) -> Text {
+  prospect = if test.prospect == :untried { "" } else { " {test.prospect.name}" }
+  "{test.feature} {test.sender}>{test.receiver}{prospect}"
+}
+
+// Of the two optional features, n is essential.
+fn three_features(limit: Int) -> Dossier {
+  var draft = with_event(["x", "n", "m"], ["a", "b"], limit)
+  for name in ["x", "n"] { draft.features[name].is_optional = true }
+  draft.features["m"].needs = ["n"]
+  draft
+}
+
+test "a meeting takes essential features first, until it's full" {
+  expect booked(three_features(limit: 5)) == ["n a>b, n b>a, m a>b, m b>a, x a>b"]
+  expect booked(three_features(limit: 3)) == ["n a>b, n b>a, m a>b"]
+}
+
+test "relatives attend the same round, but never meet" {
+  var draft = with_event(["f"], ["a", "b", "c", "d"], limit: 2, rounds: 2)
+  draft.criteria.mandatory = Quorum { senders: 3, receivers: 3 }
+  draft.codebases["lib"] = Codebase {}
+  for name in ["a", "b"] { draft.implementations[name].ancestors = ["lib"] }
+  expect booked(draft) == ["f a>c, f c>a | f b>d, f d>b", ""]
+}
+
+test "only those who are present meet, and only in roles that they can take" {
+  var draft = with_event(["f"], ["a", "b", "c"], limit: 5)
+  draft.implementations["a"].cannot_send = ["f"]
+  draft.event = Event {
+    tests_per_meeting: 5,
+    rounds: ["am", "pm"].map(name => Round { name, present: ["b", "a", "b"] }),
+  }
+
+  expect booked(draft) == ["f b>a", ""]
+}
+
+test "a pair that failed meets last, and one that passed before meets first" {
+  var draft = with_event(["f"], ["a", "b", "c"], limit: 2)
+  draft.tests = [failure("a", "b", "f")]
+  expect booked(draft) == ["f a>c, f c>a"]
+
+  draft.tests = [pass("b", "c", "f", "00"), pass("c", "b", "f", "00")]
+  draft.revisions[1].changes = ["f"]
+  expect booked(draft) == ["f b>c passed_before, f c>b passed_before"]
+}
+
+test "an event with no rounds books nothing" {
+  expect booked(with_event(["f"], ["a", "b", "c"], limit: 2, rounds: 0)).is_empty()
+}
+
+test "worth on essential features beats twice as much on optional ones" {
+  var draft = with_event(["x", "y", "m"], ["a", "b", "c"], limit: 4)
+  for name in ["x", "y"] { draft.features[name].is_optional = true }
+  draft.implementations["a"] = Implementation { cannot_send: ["m"], cannot_receive: ["m"] }
+  draft.implementations["c"] = Implementation {
+    cannot_send: ["x", "y"],
+    cannot_receive: ["x", "y"],
+  }
+
+  expect booked(draft) == ["m b>c, m c>b"]
+}
+
+test "the largest limit and quorum don't overflow" {
+  var draft = with_event(["f"], ["a", "b"], limit: Int.max_value(), rounds: 2)
+  draft.criteria.mandatory = Quorum { senders: Int.max_value(), receivers: 1 }
+  expect booked(draft) == ["f a>b, f b>a", ""]
+}
