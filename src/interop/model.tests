@@ -1,10 +1,11 @@
 // Compares the library with a slow, plain reading of its rules, on random dossiers. The model
 // calls none of the library's code.
 
+import json
 import random { Rng }
 import ./interop {
-  Codebase, Criteria, Discarded, Dossier, Feature, Implementation, Prospect, Quorum, Reason, Report,
-  Revision, Test, review,
+  BookedRound, Booking, Codebase, Criteria, Discarded, Dossier, Event, Feature, Implementation,
+  Meeting, Prospect, Quorum, Reason, Report, Revision, Round, Test, Timetable, review,
 }
 
 fn pick(edit rng: Rng, names: [Text]) -> Text { names[rng.below(names.size)] }
@@ -408,4 +409,169 @@ fn with_many_choices(seed: u64) -> Dossier {
 test "no other plan is shorter, or as short and likelier" {
   set_time_limit(120s)
   for seed in 0..1000 { _ = check_everything(with_many_choices(u64(seed))) }
+}
+
+// A random dossier with more teams and fewer results, so that a round has several meetings.
+fn with_random_event(seed: u64) -> Dossier {
+  var draft = random_dossier(seed), rng = random.new(~seed)
+  features = draft.features.keys()
+  for n in 0..rng.below(4) {
+    draft.implementations["guest{9 - n}"] = Implementation {
+      cannot_send: some_of(edit rng, features, 5),
+      cannot_receive: some_of(edit rng, features, 5),
+    }
+  }
+
+  draft.tests.truncate(rng.below(40))
+  for edit test in draft.tests {
+    if rng.below(3) == 0 { test.outcome = :failed }
+  }
+
+  teams = draft.implementations.keys()
+  draft.event = Event {
+    tests_per_meeting: 1 + rng.below(5),
+    rounds: List.filled_by(rng.below(4), n => Round {
+      name: "r{n}",
+      present: List.filled_by(rng.below(14), _ => pick(edit rng, teams)),
+    }),
+  }
+
+  draft
+}
+
+// `report` is the review without the event, which the model above has checked.
+fn worth(report: Report, booked: [Booking], test: Booking) -> Int {
+  finding = report.features[test.feature]
+  var senders = copy finding.support.senders, receivers = copy finding.support.receivers
+  for earlier in booked.filter(it => it.feature == test.feature) {
+    senders.add(report.families[earlier.sender])
+    receivers.add(report.families[earlier.receiver])
+  }
+
+  Int(senders.size < finding.quorum.senders and not senders.has(report.families[test.sender]))
+    + Int(
+      receivers.size < finding.quorum.receivers
+        and not receivers.has(report.families[test.receiver])
+    )
+}
+
+// A pair's meeting, and its worth on essential features and in all.
+data Agenda { tests: List<Booking> = [], essential_worth: Int = 0, total_worth: Int = 0 }
+
+fn agenda_for(draft: Dossier, report: Report, booked: [Booking], one: Text, other: Text) -> Agenda {
+  var possible = List<Booking>()
+  for feature, _ in draft.features {
+    results = last_results(draft, feature)
+    for (sender, receiver) in [(one, other), (other, one)] {
+      if report.families[one] != report.families[other]
+          and could_run(draft, feature, sender, receiver) {
+        possible.push(Booking {
+          feature,
+          sender,
+          receiver,
+          prospect: prospect(results, sender, receiver),
+        })
+      }
+    }
+  }
+
+  var meeting = Agenda {}
+  while meeting.tests.size < (draft.event?.tests_per_meeting else panic("it has an event")) {
+    so_far = booked + meeting.tests
+    useful = possible.filter(test => worth(report, so_far, test) > 0)
+    best = useful.min_by(
+      test => (
+        not is_essential(draft, test.feature),
+        -worth(report, so_far, test),
+        distance(test.prospect),
+        place(draft.features.keys(), test.feature),
+        place(draft.implementations.keys(), test.sender),
+      )
+    ) else break
+
+    if is_essential(draft, best.feature) { meeting.essential_worth += worth(report, so_far, best) }
+    meeting.total_worth += worth(report, so_far, best)
+    meeting.tests.push(best)
+  }
+
+  meeting
+}
+
+fn place(names: [Text], name: Text) -> Int { names.find(name) else panic("listed") }
+
+fn best_meeting(draft: Dossier, report: Report, booked: [Booking], free: [Text]) -> Meeting? {
+  teams = draft.implementations.keys()
+  var meetings = List<Agenda>()
+  for one in free {
+    for other in free { meetings.push(agenda_for(draft, report, booked, one, other)) }
+  }
+
+  meetings.retain(meeting => not meeting.tests.is_empty())
+  best = try meetings.min_by(
+    meeting => (
+      (-meeting.essential_worth, -meeting.total_worth),
+      meeting.tests.count(test => test.prospect == :failed_before),
+      meeting.tests.sum(test => distance(test.prospect)),
+      members(meeting.tests).map(name => place(teams, name)).sorted(),
+    )
+  )
+
+  Meeting { tests: best.tests }
+}
+
+fn members(tests: [Booking]) -> List<Text> {
+  Set.of(tests.map(test => test.sender) + tests.map(test => test.receiver)).keys()
+}
+
+fn model_rounds(draft: Dossier, event: Event, report: Report) -> List<BookedRound> {
+  var rounds = List<BookedRound>(), booked = List<Booking>()
+  for round in event.rounds {
+    var free = Set.of(round.present).keys(), meetings = List<Meeting>()
+    while best_meeting(draft, report, booked, free) is some(meeting) {
+      free.retain(name => not members(meeting.tests).has(name))
+      booked += meeting.tests
+      meetings.push(meeting)
+    }
+
+    rounds.push(BookedRound { name: round.name, meetings })
+  }
+
+  rounds
+}
+
+fn check_event(draft: Dossier) -> Timetable {
+  event = draft.event else panic("it has an event")
+  plain = Dossier { ..draft, event: none }
+  before = review(plain)
+  check_against_model(plain, before)
+
+  // The rest of the report is as without the event, even in its order.
+  report = review(draft)
+  expect json.encode(Report { ..report, event: none }) == json.encode(before)
+
+  timetable = report.event else panic("it has a timetable")
+  expect timetable.rounds == model_rounds(draft, event, before)
+  timetable
+}
+
+test "an event's timetable agrees with the model" (seed: u64) {
+  _ = check_event(with_random_event(seed))
+}
+
+test "so do these fixed events, which include each kind of booking" {
+  set_time_limit(120s)
+  timetables = List.filled_by(1000, seed => check_event(with_random_event(u64(seed))))
+  rounds = timetables.flat_map(timetable => timetable.rounds)
+  for size in 0..=3 {
+    expect rounds.count(round => round.meetings.size == size) >= 10
+  }
+
+  meetings = rounds.flat_map(round => round.meetings)
+  for size in 1..=5 {
+    expect meetings.count(meeting => meeting.tests.size == size) >= 10
+  }
+
+  for kind in Prospect.all {
+    expect meetings.count(meeting => meeting.tests.any(test => test.prospect == kind)) >= 10
+  }
 }
