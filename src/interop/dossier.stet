@@ -90,6 +90,8 @@ pub fn Dossier.from_json(source: [u8]) -> Dossier fails Problem {
   }
 }
 
+pub fn Dossier.reviewed_revision(self) -> Text { @revisions[@revisions.size - 1].name }
+
 // Fails with the first problem that it finds.
 pub fn Dossier.validate(self) fails Problem {
   claim succeeds == promises.is_valid(self)

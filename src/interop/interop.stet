@@ -11,6 +11,7 @@ import ./ancestry
 import ./cuts
 import ./dossier as input
 import ./evidence
+import ./forecasts
 import ./gaps
 import ./plans
 import ./promises
@@ -48,6 +49,7 @@ pub type Reason = evidence.Reason
 pub type BookedRound = timetables.BookedRound
 pub type Meeting = timetables.Meeting
 pub type Booking = timetables.Booking
+pub type Forecast = forecasts.Forecast
 
 pub data Report {
   draft: Text,
@@ -61,7 +63,7 @@ pub data Report {
   event: Timetable? = none,  // Only if the dossier has an event.
 }
 
-pub data Timetable { rounds: List<BookedRound> }
+pub data Timetable { rounds: List<BookedRound>, forecast: Forecast }
 
 pub Report is Json
 
@@ -175,12 +177,12 @@ pub fn review(dossier: Dossier) -> Report fails Problem {
   var timetable: Timetable? = none
   if dossier.event is some(event) {
     rounds = timetables.draw_up(dossier, event, families, features, sifted.newest)
-    timetable = Timetable { rounds }
+    timetable = Timetable { forecast: forecasts.forecast(dossier, rounds), rounds }
   }
 
   Report {
     draft: dossier.draft,
-    revision: dossier.revisions[dossier.revisions.size - 1].name,
+    revision: dossier.reviewed_revision(),
     is_ready: features.all((_, finding) => finding.is_ready),
     cut: cuts.propose(features),
     plan: plans.propose(dossier, families, features, sifted.newest),

@@ -4,8 +4,9 @@
 import json
 import random { Rng }
 import ./interop {
-  BookedRound, Booking, Codebase, Criteria, Discarded, Dossier, Event, Feature, Implementation,
-  Meeting, Prospect, Quorum, Reason, Report, Revision, Round, Test, Timetable, review,
+  BookedRound, Booking, Codebase, Criteria, Discarded, Dossier, Event, Feature, Forecast,
+  Implementation, Meeting, Prospect, Quorum, Reason, Report, Revision, Round, Shortfall, Test,
+  Timetable, review,
 }
 
 fn pick(edit rng: Rng, names: [Text]) -> Text { names[rng.below(names.size)] }
@@ -551,16 +552,56 @@ fn check_event(draft: Dossier) -> Timetable {
 
   timetable = report.event else panic("it has a timetable")
   expect timetable.rounds == model_rounds(draft, event, before)
+  check_forecast(plain, before.revision, timetable)
+  check_forecast(draft, before.revision, timetable)
   timetable
 }
 
-test "an event's timetable agrees with the model" (seed: u64) {
+// Adds the passes as a chair would, and reviews the draft again.
+fn check_forecast(draft: Dossier, revision: Text, timetable: Timetable) {
+  var tested = copy draft
+  for round in timetable.rounds {
+    for meeting in round.meetings {
+      for it in meeting.tests {
+        tested.tests.push(Test {
+          feature: it.feature,
+          sender: it.sender,
+          receiver: it.receiver,
+          revision,
+          outcome: :passed,
+        })
+      }
+    }
+  }
+
+  after = review(tested)
+  lacking = after.features.map((feature, finding) => Shortfall {
+    feature,
+    senders: max(finding.quorum.senders - finding.support.senders.size, 0),
+    receivers: max(finding.quorum.receivers - finding.support.receivers.size, 0),
+  })
+
+  expect timetable.forecast == Forecast {
+    is_ready: after.is_ready,
+    shortfalls: lacking.filter(it => it.senders + it.receivers > 0),
+    cut: after.cut,
+  }
+}
+
+test "an event's timetable agrees with the model, and its forecast with the next review" (
+  seed: u64,
+) {
   _ = check_event(with_random_event(seed))
 }
 
-test "so do these fixed events, which include each kind of booking" {
+test "so do these fixed events, which include each kind of booking and forecast" {
   set_time_limit(120s)
   timetables = List.filled_by(1000, seed => check_event(with_random_event(u64(seed))))
+  forecasts = timetables.map(timetable => timetable.forecast)
+  expect forecasts.count(it => it.is_ready) >= 10
+  expect forecasts.count(it => not it.is_ready and it.cut.leaves_ready) >= 10
+  expect forecasts.count(it => not it.cut.features.is_empty() and not it.cut.leaves_ready) >= 10
+
   rounds = timetables.flat_map(timetable => timetable.rounds)
   for size in 0..=3 {
     expect rounds.count(round => round.meetings.size == size) >= 10

@@ -15,7 +15,7 @@ pub data Plan {
 // A sender and a receiver, and what they should test at the revision under review.
 pub data Pairing { sender: Text, receiver: Text, features: Map<Text, Prospect> }
 
-// How many families a feature would still lack if all the proposed tests passed.
+// How many families a feature would still lack if all the proposed or booked tests passed.
 pub data Shortfall { feature: Text, senders: Int, receivers: Int }
 
 // The tests to propose for one feature, and how many families it would still lack in each role.

@@ -1,5 +1,5 @@
 import ./dossier { Codebase, Implementation, Quorum, Round }
-import ./interop { Timetable, review }
+import ./interop { Cut, Forecast, Shortfall, Timetable, review }
 import ./samples { failure, pass, with_event }
 
 fn timetable(draft: Dossier) -> Timetable { review(draft).event else panic("it has an event") }
@@ -15,6 +15,23 @@ fn describe(test: Booking) -> Text {
   "{test.feature} {test.sender}>{test.receiver}{prospect}"
 }
 
+fn ready() -> Forecast {
+  Forecast { is_ready: true, shortfalls: [], cut: Cut { features: [], leaves_ready: true } }
+}
+
+// Each feature in `lacking` is short by the same number in both roles.
+fn unready(lacking: [(Text, Int)], cut: [Text] = [], leaves_ready: Bool = false) -> Forecast {
+  Forecast {
+    is_ready: false,
+    shortfalls: lacking.map(((feature, count)) => Shortfall {
+      feature,
+      senders: count,
+      receivers: count,
+    }),
+    cut: Cut { features: cut, leaves_ready },
+  }
+}
+
 // Of the two optional features, n is essential.
 fn three_features(limit: Int) -> Dossier {
   var draft = with_event(["x", "n", "m"], ["a", "b"], limit)
@@ -25,7 +42,11 @@ fn three_features(limit: Int) -> Dossier {
 
 test "a meeting takes essential features first, until it's full" {
   expect booked(three_features(limit: 5)) == ["n a>b, n b>a, m a>b, m b>a, x a>b"]
+  expect timetable(three_features(limit: 5)).forecast
+    == unready([("x", 1)], cut: ["x"], leaves_ready: true)
+
   expect booked(three_features(limit: 3)) == ["n a>b, n b>a, m a>b"]
+  expect timetable(three_features(limit: 3)).forecast == unready([("x", 2), ("m", 1)], cut: ["x"])
 }
 
 test "relatives attend the same round, but never meet" {
@@ -34,6 +55,7 @@ test "relatives attend the same round, but never meet" {
   draft.codebases["lib"] = Codebase {}
   for name in ["a", "b"] { draft.implementations[name].ancestors = ["lib"] }
   expect booked(draft) == ["f a>c, f c>a | f b>d, f d>b", ""]
+  expect timetable(draft).forecast == ready()
 }
 
 test "only those who are present meet, and only in roles that they can take" {
@@ -45,20 +67,25 @@ test "only those who are present meet, and only in roles that they can take" {
   }
 
   expect booked(draft) == ["f b>a", ""]
+  expect timetable(draft).forecast == unready([("f", 1)])
+  expect review(draft).plan.shortfalls.is_empty()
 }
 
 test "a pair that failed meets last, and one that passed before meets first" {
   var draft = with_event(["f"], ["a", "b", "c"], limit: 2)
   draft.tests = [failure("a", "b", "f")]
   expect booked(draft) == ["f a>c, f c>a"]
+  expect timetable(draft).forecast == ready()
 
   draft.tests = [pass("b", "c", "f", "00"), pass("c", "b", "f", "00")]
   draft.revisions[1].changes = ["f"]
   expect booked(draft) == ["f b>c passed_before, f c>b passed_before"]
+  expect timetable(draft).forecast == ready()
 }
 
 test "an event with no rounds books nothing" {
-  expect booked(with_event(["f"], ["a", "b", "c"], limit: 2, rounds: 0)).is_empty()
+  expect timetable(with_event(["f"], ["a", "b", "c"], limit: 2, rounds: 0))
+    == Timetable { rounds: [], forecast: unready([("f", 2)]) }
 }
 
 test "worth on essential features beats twice as much on optional ones" {
@@ -71,6 +98,8 @@ test "worth on essential features beats twice as much on optional ones" {
   }
 
   expect booked(draft) == ["m b>c, m c>b"]
+  expect timetable(draft).forecast
+    == unready([("x", 2), ("y", 2)], cut: ["x", "y"], leaves_ready: true)
 }
 
 test "the largest limit and quorum don't overflow" {
