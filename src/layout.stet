@@ -1,6 +1,6 @@
 // Lays out a report for a person to read.
 
-import interop { Finding, Report, Test }
+import interop { BookedRound, Cut, Finding, Forecast, Report, Shortfall, Test, Timetable }
 import printf
 import unicode
 
@@ -9,6 +9,7 @@ pub fn text(report: Report) -> Text {
     headline(report),
     section("Features", feature_rows(report)),
     section(cut_title(report), report.cut.features.map(name => [name])),
+    report.event.map(timetable => event_sections(timetable)) else "",
     section("Pairings to test next", pairing_rows(report)),
     section("Gaps that these implementations can't close", shortfall_rows(report)),
     section("Counted as one implementation", family_rows(report)),
@@ -18,8 +19,13 @@ pub fn text(report: Report) -> Text {
 }
 
 fn headline(report: Report) -> Text {
-  verdict = if report.is_ready { "ready" } else { "unready" }
-  printf.replace_control_chars("{report.draft}, revision {report.revision}: {verdict}") + "\n"
+  printf.replace_control_chars(
+    "{report.draft}, revision {report.revision}: {verdict(report.is_ready)}"
+  ) + "\n"
+}
+
+fn verdict(is_ready: Bool) -> Str {
+  if is_ready { "ready" } else { "unready" }
 }
 
 // A section with no rows is left out. The table makes the chair's names safe to print.
@@ -65,6 +71,46 @@ fn cut_title(report: Report) -> Str {
   }
 }
 
+fn event_sections(timetable: Timetable) -> Text {
+  section("Timetable", timetable_rows(timetable.rounds))
+    + section("If every booked test passes", forecast_lines(timetable.forecast).map(line => [line]))
+}
+
+fn timetable_rows(rounds: [BookedRound]) -> List<List<Text>> {
+  if rounds.is_empty() { return [["the event has no rounds"]] }
+
+  var rows = List<List<Text>>()
+  for round in rounds {
+    if round.meetings.is_empty() { rows.push([round.name, "", "no meetings"]) }
+    for index, meeting in round.meetings {
+      for test in meeting.tests {
+        rows.push([
+          round.name,
+          "{index + 1}",
+          "{test.sender} -> {test.receiver}",
+          test.feature,
+          test.prospect.description,
+        ])
+      }
+    }
+  }
+
+  rows
+}
+
+fn forecast_lines(forecast: Forecast) -> List<Text> {
+  var lines: List<Text> = ["the draft would be {verdict(forecast.is_ready)}"]
+  lines += forecast.shortfalls.map(shortfall => "{shortfall.feature} {lack(shortfall)}")
+  lines.push(forecast_cut(forecast.cut))
+  lines
+}
+
+fn forecast_cut(cut: Cut) -> Text {
+  if cut.features.is_empty() { return "there would be nothing to cut" }
+  outcome = if cut.leaves_ready { "would" } else { "wouldn't" }
+  "cutting {cut.features.join(", ")} {outcome} leave a ready draft"
+}
+
 fn pairing_rows(report: Report) -> List<List<Text>> {
   var rows = List<List<Text>>()
   for pairing in report.plan.pairings {
@@ -77,11 +123,12 @@ fn pairing_rows(report: Report) -> List<List<Text>> {
 }
 
 fn shortfall_rows(report: Report) -> List<List<Text>> {
-  report.plan.shortfalls.map(shortfall => [
-    shortfall.feature,
-    "would still lack {shortfall.senders.with_noun("sender", "senders")}"
-      + " and {shortfall.receivers.with_noun("receiver", "receivers")}",
-  ])
+  report.plan.shortfalls.map(shortfall => [shortfall.feature, lack(shortfall)])
+}
+
+fn lack(shortfall: Shortfall) -> Text {
+  "would still lack {shortfall.senders.with_noun("sender", "senders")}"
+    + " and {shortfall.receivers.with_noun("receiver", "receivers")}"
 }
 
 fn family_rows(report: Report) -> List<List<Text>> {

@@ -1,4 +1,6 @@
-import interop { Criteria, Dossier, Feature, Implementation, Outcome, Quorum, Revision }
+import interop {
+  Criteria, Dossier, Event, Feature, Implementation, Outcome, Quorum, Revision, Round,
+}
 
 fn result(
   feature: Str,
@@ -67,6 +69,60 @@ test "every need, proposed test, relative and failure is printed, even a ready f
     Discarded tests
       #1  hello  a -> b  passed at 00  something that the feature needs has changed since
       #2  auth   a -> b  passed at 01  there's a newer result
+
+    """
+}
+
+// The event's sections, for one mandatory feature, two optional ones and four implementations.
+fn event_text(rounds: [Round]) -> Text {
+  draft = Dossier {
+    draft: "event",
+    revisions: [Revision { name: "00" }],
+    features: Map.of(["m", "x", "y"], name => (Text(name), Feature { is_optional: name != "m" })),
+    implementations: Map.of(["a", "b", "c", "d"], name => (Text(name), Implementation {})),
+    criteria: Criteria { mandatory: Quorum { senders: 3, receivers: 1 } },
+    event: Event { tests_per_meeting: 2, rounds },
+  }
+
+  event_sections(interop.review(draft).event else panic("it has an event"))
+}
+
+test "meetings are numbered within their round, and a round with none says so" {
+  rounds = [
+    Round { name: "early", present: ["a"] },
+    Round { name: "late", present: ["a", "b", "c", "d"] },
+  ]
+
+  expect event_text(rounds) == """
+
+    Timetable
+      early     no meetings
+      late   1  a -> b       m  neither has passed in its role
+      late   1  b -> a       m  neither has passed in its role
+      late   2  c -> d       m  neither has passed in its role
+      late   2  c -> d       x  neither has passed in its role
+
+    If every booked test passes
+      the draft would be unready
+      x would still lack 1 sender and 1 receiver
+      y would still lack 2 senders and 2 receivers
+      cutting x, y would leave a ready draft
+
+    """
+}
+
+test "an event with no rounds says so, and still has a forecast" {
+  expect event_text([]) == """
+
+    Timetable
+      the event has no rounds
+
+    If every booked test passes
+      the draft would be unready
+      m would still lack 3 senders and 1 receiver
+      x would still lack 2 senders and 2 receivers
+      y would still lack 2 senders and 2 receivers
+      cutting x, y wouldn't leave a ready draft
 
     """
 }

@@ -93,7 +93,7 @@ test "a name can't forge a line of the report or control the terminal" with scen
 }
 
 test "a damaged dossier is reviewed or refused, and never panics" (position: u16, new_byte: u8?) {
-  var source = copy relay.bytes
+  var source = each(Text(relay), relay_with(relay_event)).into_bytes()
   index = Int(position) % source.size
   if new_byte is some(byte) { source[index] = byte } else { source.truncate(index) }
   report = interop.review(Dossier.from_json(source)) catch interop.Problem(_) { return }
@@ -127,5 +127,53 @@ test "a faulty event is refused, with a message that names the fault" with scena
       expect run_command("-", input: relay_with(relay_event.replace(before, after)))
         == CommandResult { exit_code: 2, stderr: "interop: {message}\n" }
     }
+  })
+}
+
+test "an event adds two sections before the pairings, and changes nothing else" with scenarios {
+  added = """
+    Timetable
+      am  1  birch -> ash-go  resumption   one has passed in its role with another partner
+      am  1  birch -> ash-go  compression  one has passed in its role with another partner
+      pm  1  ash -> birch     compression  failed last time, so it may need a fix first
+
+    If every booked test passes
+      the draft would be ready
+      there would be nothing to cut
+
+    Pairings
+    """
+
+  with_tool(() => {
+    expect run_command("-", input: relay_with(relay_event))
+      == CommandResult { exit_code: 1, stdout: relay_report.replace("Pairings", added) }
+  })
+}
+
+test "an event adds one field to the JSON, which isn't there otherwise" with scenarios {
+  added = `,"event":{"rounds":[{"name":"am","meetings":[{"tests":[`
+    + `{"feature":"resumption","sender":"birch","receiver":"ash-go","prospect":"one_has_passed"},`
+    + `{"feature":"compression","sender":"birch","receiver":"ash-go","prospect":"one_has_passed"}`
+    + `]}]},{"name":"pm","meetings":[{"tests":[`
+    + `{"feature":"compression","sender":"ash","receiver":"birch","prospect":"failed_before"}]}]}],`
+    + `"forecast":{"is_ready":true,"shortfalls":[],"cut":{"features":[],"leaves_ready":true}}}}`
+
+  with_tool(() => {
+    plain = run_command("--json relay.json").stdout
+    expect not plain.contains("event")
+    expect run_command("--json -", input: relay_with(relay_event)) == CommandResult {
+      exit_code: 1,
+      stdout: json.pretty(plain.trim().trim_suffix("}") + added) + "\n",
+    }
+  })
+}
+
+test "a name can't forge a line of the timetable or the forecast" with scenarios {
+  source = relay_with(relay_event.replace(": 2", ": 1"))
+  forged = source.replace(each(`"am"`, `"birch"`, `"compression"`), `"x\nready\u001b[2J"`)
+  with_tool(() => {
+    printed = run_command("-", input: forged).stdout
+    expect printed.lines().size == run_command("-", input: source).stdout.lines().size
+    expect not printed.bytes.has(0x1b)
   })
 }
