@@ -6,7 +6,9 @@ import subprocess
 import time
 
 
-def review(title, features, implementations, tests, codebases=None, changes=(), criteria=None):
+def review(
+    title, features, implementations, tests, codebases=None, changes=(), criteria=None, event=None
+):
     dossier = {
         "draft": title,
         "revisions": [{"name": "00"}, {"name": "01", "changes": list(changes)}],
@@ -16,6 +18,8 @@ def review(title, features, implementations, tests, codebases=None, changes=(), 
         "tests": tests,
         "criteria": criteria or {},
     }
+    if event:
+        dossier["event"] = event
     with open("dossier.json", "w") as file:
         json.dump(dossier, file)
 
@@ -85,7 +89,35 @@ def long_chains():
     assert len(report["cut"]["features"]) == length + 1
 
 
+def everyone_attends(title, feature_count, team_count, limit):
+    """Checks that ten rounds make the draft ready, and returns each round's meetings."""
+    features = {f"f{n}": {} for n in range(feature_count)}
+    teams = {f"i{n}": {} for n in range(team_count)}
+    rounds = [{"name": f"r{n}", "present": list(teams)} for n in range(10)]
+    event = {"tests_per_meeting": limit, "rounds": rounds}
+    report = review(title, features, teams, [], event=event)
+    assert not report["is_ready"] and report["event"]["forecast"]["is_ready"]
+    return [booked["meetings"] for booked in report["event"]["rounds"]]
+
+
+def large_event():
+    rounds = everyone_attends("large event", 200, 30, limit=4)
+    assert [len(meetings) for meetings in rounds] == [15] * 6 + [10] + [0] * 3
+    for meetings in rounds:
+        for meeting in meetings:
+            tests = [(t["feature"], t["sender"], t["receiver"]) for t in meeting["tests"]]
+            (f, a, b), g = tests[0], tests[2][0]
+            assert f != g and tests == [(f, a, b), (f, b, a), (g, a, b), (g, b, a)]
+
+
+def long_meeting():
+    rounds = everyone_attends("long meeting", 50_000, 3, limit=1_000_000)
+    assert [len(meeting["tests"]) for meetings in rounds for meeting in meetings] == [100_000]
+
+
 many_tests()
 many_gaps()
 large_quorum()
 long_chains()
+large_event()
+long_meeting()
