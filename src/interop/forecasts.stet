@@ -6,8 +6,9 @@ import ./dossier { Dossier, Test }
 import ./evidence
 import ./gaps { Gap }
 import ./plans { Shortfall }
+import ./promises
 import ./readiness { Finding }
-import ./timetables { BookedRound }
+import ./timetables { BookedRound, Booking }
 
 pub data Forecast {
   is_ready: Bool,
@@ -17,6 +18,13 @@ pub data Forecast {
 
 // Judges a copy of the dossier, with the passes added, by the same steps as the next review will.
 pub fn forecast(dossier: Dossier, rounds: [BookedRound]) -> Forecast {
+  proved require promises.is_valid(dossier)
+  proved require every round in rounds {
+    every meeting in round.meetings {
+      every test in meeting.tests { is_listed(dossier, test) }
+    }
+  }
+
   next = Dossier { ..dossier, tests: dossier.tests + passes(rounds, dossier.reviewed_revision()) }
   families = ancestry.families(next)
   findings = readiness.findings(next, families, evidence.sift(next, families).current)
@@ -51,4 +59,10 @@ fn shortfalls(findings: Map<Text, Finding>) -> List<Shortfall> {
   }
 
   found
+}
+
+spec fn is_listed(dossier: Dossier, test: Booking) -> Bool {
+  dossier.features.has(test.feature)
+    and dossier.implementations.has(test.sender)
+    and dossier.implementations.has(test.receiver)
 }

@@ -159,6 +159,13 @@ pub fn review(dossier: Dossier) -> Report fails Problem {
     promises.closes_gaps(dossier, result.families, result.features, result.plan)
   }
 
+  // An event gets a timetable that can be kept. Nobody is booked twice in a round, in a round that
+  // they miss, or for a test that they can't run or that wouldn't count.
+  claim if succeeds { (result.event is none) == (dossier.event is none) }
+  claim if succeeds and dossier.event is some(event) and result.event is some(timetable) {
+    promises.fits_event(dossier, result.families, event, timetable.rounds)
+  }
+
   dossier.validate()
   families = ancestry.families(dossier)
   sifted = evidence.sift(dossier, families)

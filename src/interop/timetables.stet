@@ -1,7 +1,10 @@
 // Books the meetings of an interop event: the best one first, again and again, with no look ahead.
 
-import ./dossier { Dossier, Event, Test }
+part proofs/timetables
+
+import ./dossier { Count, Dossier, Event, Test }
 import ./gaps { Gap, Prospect, Worth }
+import ./promises
 import ./readiness { Finding }
 
 pub data BookedRound { name: Text, meetings: List<Meeting> }
@@ -19,7 +22,7 @@ data Attendee { name: Text, family: Text }
 
 // What's known before the event, which bookings don't alter.
 type Planner {
-  tests_per_meeting: Int,
+  tests_per_meeting: Count,
   needs: List<Need>,          // In the dossier's order.
   attendees: List<Attendee>,  // Those who come to any round, in the dossier's order.
   prospects: Prospects,
@@ -42,6 +45,9 @@ pub fn draw_up(
   findings: Map<Text, Finding>,
   newest: [Test],
 ) -> List<BookedRound> {
+  proved require promises.states_criteria(dossier, findings)
+  claim promises.fits_event(dossier, family_of, event, result)
+
   needs = findings.filter_map((feature, finding) => if Gap.of(finding).is_open() {
     Need { feature, is_essential: finding.is_essential }
   } else {
@@ -60,8 +66,26 @@ pub fn draw_up(
   // Each need's gap, supposing that every test booked so far passes.
   var remaining = planner.needs.map(need => Gap.of(findings[need.feature]))
   var rounds = List<BookedRound>()
-  for round in event.rounds {
-    meetings = planner.fill(Set.of(round.present), edit remaining)
+  for at, round in event.rounds {
+    invariant rounds.size == at
+    invariant every done in 0..at {
+      rounds[done].name == event.rounds[done].name
+        and promises.fits_round(
+          dossier,
+          family_of,
+          event.tests_per_meeting,
+          event.rounds[done].present,
+          rounds[done].meetings,
+        )
+    }
+
+    meetings = planner.fill(round.present, edit remaining)
+    prove every meeting in meetings {
+      promises.can_be_held(dossier, family_of, event.tests_per_meeting, meeting)
+    } by {
+      planner.allowed_can_be_held(dossier, family_of, meeting)
+    }
+
     rounds.push(BookedRound { name: round.name, meetings })
   }
 
@@ -75,6 +99,8 @@ fn prospects_among(
   family_of: Map<Text, Text>,
   newest: [Test],
 ) -> Prospects {
+  claim are_runnable(result, needs, dossier, family_of)
+
   var found: Prospects = Map()
   for sender in names {
     for receiver in names { found[(sender, receiver)] = List.filled(needs.size, none) }
@@ -82,8 +108,14 @@ fn prospects_among(
 
   var results = newest.group_by(test => test.feature)
   for at, need in needs {
+    // The prover can find these invariants itself, but only after a long search.
+    invariant are_runnable(found, needs, dossier, family_of)
+
     tried = results.get_or_insert(need.feature, [])
     for candidate in gaps.candidates(dossier, family_of, need.feature, tried) {
+      // As above.
+      invariant are_runnable(found, needs, dossier, family_of)
+
       proposal = candidate.proposal()
       if edit found.get((proposal.sender, proposal.receiver)) is some(prospects) {
         prospects[at] = proposal.prospect
@@ -95,10 +127,24 @@ fn prospects_among(
 }
 
 // Books one round's meetings.
-fn Planner.fill(self, present: Set<Text>, edit remaining: [Gap]) -> List<Meeting> {
-  var free = @attendees.filter(attendee => present.has(attendee.name))
+fn Planner.fill(self, present: [Text], edit remaining: [Gap]) -> List<Meeting> {
+  claim promises.books_nobody_twice(result)
+  claim every meeting in result { @allows(meeting) and promises.is_attended(meeting, present) }
+
+  names = Set.of(present)
+  var free = @attendees.filter(attendee => names.has(attendee.name))
   var meetings = List<Meeting>()
   while @best_bid(free, remaining) is some(bid) {
+    invariant promises.books_nobody_twice(meetings)
+    invariant every meeting in meetings {
+      @allows(meeting) and promises.is_attended(meeting, present)
+    }
+
+    invariant every attendee in free {
+      present.has(attendee.name)
+        and every meeting in meetings { not promises.is_in(meeting, attendee.name) }
+    }
+
     meetings.push(@book(bid, edit remaining))
     free =
       free.filter(attendee => attendee.name != bid.one.name and attendee.name != bid.other.name)
@@ -109,6 +155,8 @@ fn Planner.fill(self, present: Set<Text>, edit remaining: [Gap]) -> List<Meeting
 
 // Pairs are tried in the order listed, and the first of equals stays.
 fn Planner.best_bid(self, free: [Attendee], remaining: [Gap]) -> Bid? {
+  claim if result is some(bid) { free.has(bid.one) and free.has(bid.other) and @is_fair(bid) }
+
   var best: Bid? = none
   for at, one in free {
     for other in free[at + 1..] {
@@ -135,6 +183,9 @@ fn meeting_rank(offers: [Offer]) -> (Int, Int, Int, Int) {
 // The tests of a pair's meeting, best first. Taking a test only alters the worth of its reverse,
 // which can't then overtake it. So one sort does the same as taking the best again and again.
 fn Planner.best_offers(self, one: Attendee, other: Attendee, remaining: [Gap]) -> List<Offer> {
+  claim result.size <= @tests_per_meeting
+  claim every offer in result { @can_run(offer, one, other) }
+
   forward = @prospects[(one.name, other.name)]
   backward = @prospects[(other.name, one.name)]
 
@@ -177,6 +228,10 @@ fn Planner.offer(self, need: Int, is_reversed: Bool, prospect: Prospect?, worth:
 fn Offer.rank(self) -> (Bool, Int, Int) { (not @is_essential, -@worth.count(), Int(@prospect)) }
 
 fn Planner.book(self, bid: Bid, edit remaining: [Gap]) -> Meeting {
+  proved require @is_fair(bid)
+  claim @allows(result)
+  claim every test in result.tests { is_between(test, bid.one.name, bid.other.name) }
+
   var tests = List<Booking>()
   for offer in bid.offers {
     sender = if offer.is_reversed { bid.other } else { bid.one }

@@ -1,0 +1,63 @@
+// The terms and the lemma that carry what the planner knows through to the timetable.
+
+part of timetables
+
+spec fn has_prospect(prospects: Prospects, need: Int, sender: Text, receiver: Text) -> Bool {
+  prospects.get((sender, receiver)) is some(row) and 0 <= need < row.size and row[need] is not none
+}
+
+// A pair only has a prospect for a test that it can run.
+spec fn are_runnable(
+  prospects: Prospects,
+  needs: [Need],
+  dossier: Dossier,
+  family_of: Map<Text, Text>,
+) -> Bool {
+  every pair, row in prospects {
+    every at, need in needs {
+      if at < row.size and row[at] is not none {
+        promises.can_test(dossier, family_of, need.feature, pair.0, pair.1)
+      }
+    }
+  }
+}
+
+spec fn Planner.can_run(self, offer: Offer, one: Attendee, other: Attendee) -> Bool {
+  if offer.is_reversed {
+    has_prospect(@prospects, offer.need, other.name, one.name)
+  } else {
+    has_prospect(@prospects, offer.need, one.name, other.name)
+  }
+}
+
+spec fn Planner.is_fair(self, bid: Bid) -> Bool {
+  1 <= bid.offers.size <= @tests_per_meeting
+    and every offer in bid.offers { @can_run(offer, bid.one, bid.other) }
+}
+
+spec fn is_between(test: Booking, one: Text, other: Text) -> Bool {
+  test.sender == one and test.receiver == other or test.sender == other and test.receiver == one
+}
+
+spec fn Planner.foresees(self, test: Booking) -> Bool {
+  any at, need in @needs {
+    need.feature == test.feature and has_prospect(@prospects, at, test.sender, test.receiver)
+  }
+}
+
+spec fn Planner.allows(self, meeting: Meeting) -> Bool {
+  1 <= meeting.tests.size <= @tests_per_meeting and every test in meeting.tests {
+    @foresees(test) and is_between(test, meeting.tests[0].sender, meeting.tests[0].receiver)
+  }
+}
+
+proof fn Planner.allowed_can_be_held(
+  self,
+  dossier: Dossier,
+  family_of: Map<Text, Text>,
+  meeting: Meeting,
+) {
+  require are_runnable(@prospects, @needs, dossier, family_of), @allows(meeting)
+  require every need in @needs { dossier.features.has(need.feature) }
+  claim promises.can_be_held(dossier, family_of, @tests_per_meeting, meeting)
+}
