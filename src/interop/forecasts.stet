@@ -8,7 +8,7 @@ import ./gaps { Gap }
 import ./plans { Shortfall }
 import ./promises
 import ./readiness { Finding }
-import ./timetables { BookedRound, Booking }
+import ./timetables { BookedRound }
 
 pub data Forecast {
   is_ready: Bool,
@@ -16,16 +16,10 @@ pub data Forecast {
   cut: Cut,
 }
 
-// Judges a copy of the dossier, with the passes added, by the same steps as the next review will.
-pub fn forecast(dossier: Dossier, rounds: [BookedRound]) -> Forecast {
-  proved require promises.is_valid(dossier)
-  proved require every round in rounds {
-    every meeting in round.meetings {
-      every test in meeting.tests { is_listed(dossier, test) }
-    }
-  }
+// What a review of `next` would say. It takes the same steps, so that the two can't disagree.
+pub fn Forecast.of(next: Dossier) -> Forecast {
+  proved require promises.is_valid(next)
 
-  next = Dossier { ..dossier, tests: dossier.tests + passes(rounds, dossier.reviewed_revision()) }
   families = ancestry.families(next)
   findings = readiness.findings(next, families, evidence.sift(next, families).current)
   Forecast {
@@ -35,17 +29,28 @@ pub fn forecast(dossier: Dossier, rounds: [BookedRound]) -> Forecast {
   }
 }
 
-fn passes(rounds: [BookedRound], revision: Text) -> List<Test> {
-  rounds.flat_map(round => round.meetings).flat_map(meeting => meeting.tests).map(test => Test {
+// A copy of the dossier, as it would be after the event if every booked test passed.
+pub fn with_passes(dossier: Dossier, rounds: [BookedRound]) -> Dossier {
+  proved require promises.is_valid(dossier)
+  claim promises.adds_passes(dossier, rounds, dossier.reviewed_revision(), result)
+  claim if are_listed(dossier, rounds) { promises.is_valid(result) }
+
+  revision = dossier.reviewed_revision()
+  booked = rounds.flat_map(round => round.meetings).flat_map(meeting => meeting.tests)
+  passes = booked.map(test => Test {
     feature: test.feature,
     sender: test.sender,
     receiver: test.receiver,
     revision,
     outcome: :passed,
   })
+
+  Dossier { ..dossier, tests: dossier.tests + passes }
 }
 
 fn shortfalls(findings: Map<Text, Finding>) -> List<Shortfall> {
+  claim promises.states_lacks(result, findings)
+
   var found = List<Shortfall>()
   for feature, finding in findings {
     gap = Gap.of(finding)
@@ -61,8 +66,14 @@ fn shortfalls(findings: Map<Text, Finding>) -> List<Shortfall> {
   found
 }
 
-spec fn is_listed(dossier: Dossier, test: Booking) -> Bool {
-  dossier.features.has(test.feature)
-    and dossier.implementations.has(test.sender)
-    and dossier.implementations.has(test.receiver)
+pub spec fn are_listed(dossier: Dossier, rounds: [BookedRound]) -> Bool {
+  every round in rounds {
+    every meeting in round.meetings {
+      every test in meeting.tests {
+        dossier.features.has(test.feature)
+          and dossier.implementations.has(test.sender)
+          and dossier.implementations.has(test.receiver)
+      }
+    }
+  }
 }

@@ -166,6 +166,21 @@ pub fn review(dossier: Dossier) -> Report fails Problem {
     promises.fits_event(dossier, result.families, event, timetable.rounds)
   }
 
+  // The forecast comes true: see `forecast_comes_true`, which follows from these two.
+  claim if succeeds and result.event is some(timetable) {
+    every next: Dossier {
+      if promises.adds_passes(dossier, timetable.rounds, result.revision, next) {
+        promises.is_valid(next) and timetable.forecast == Forecast.of(next)
+      }
+    }
+  }
+
+  claim if succeeds and Forecast.of(dossier) returns forecast {
+    forecast.is_ready == result.is_ready
+      and forecast.cut == result.cut
+      and promises.states_lacks(forecast.shortfalls, result.features)
+  }
+
   dossier.validate()
   families = ancestry.families(dossier)
   sifted = evidence.sift(dossier, families)
@@ -184,7 +199,9 @@ pub fn review(dossier: Dossier) -> Report fails Problem {
   var timetable: Timetable? = none
   if dossier.event is some(event) {
     rounds = timetables.draw_up(dossier, event, families, features, sifted.newest)
-    timetable = Timetable { forecast: forecasts.forecast(dossier, rounds), rounds }
+    prove forecasts.are_listed(dossier, rounds)
+    forecast = Forecast.of(forecasts.with_passes(dossier, rounds))
+    timetable = Timetable { rounds, forecast }
   }
 
   Report {
@@ -197,5 +214,17 @@ pub fn review(dossier: Dossier) -> Report fails Problem {
     families,
     discarded: sifted.discarded,
     event: timetable,
+  }
+}
+
+// If the booked tests pass and the chair adds them, the next review says what was forecast.
+pub proof fn forecast_comes_true(dossier: Dossier, next: Dossier) {
+  claim if review(dossier) returns report
+      and report.event is some(timetable)
+      and promises.adds_passes(dossier, timetable.rounds, report.revision, next)
+      and review(next) returns later {
+    timetable.forecast.is_ready == later.is_ready
+      and timetable.forecast.cut == later.cut
+      and promises.states_lacks(timetable.forecast.shortfalls, later.features)
   }
 }
