@@ -107,3 +107,27 @@ test "the largest limit and quorum don't overflow" {
   draft.criteria.mandatory = Quorum { senders: Int.max_value(), receivers: 1 }
   expect booked(draft) == ["f a>b, f b>a", ""]
 }
+
+test "the best prospect adds no steps, so two such tests tie with one of the same total worth" {
+  var draft = with_event(["f", "g", "h"], ["a", "b", "c", "d"], limit: 2)
+  draft.criteria.mandatory = Quorum { senders: 2, receivers: 1 }
+  draft.revisions[1].changes = ["f", "g", "h"]
+  draft.tests = [pass("c", "d", "f", "00")]
+  for name in ["g", "h"] {
+    draft.tests += [pass("a", "b", name), pass("b", "a", name, "00")]
+  }
+
+  for name in ["a", "b"] {
+    draft.implementations[name] = Implementation { cannot_send: ["f"], cannot_receive: ["f"] }
+  }
+
+  for name in ["c", "d"] {
+    draft.implementations[name] = Implementation {
+      cannot_send: ["g", "h"],
+      cannot_receive: ["g", "h"],
+    }
+  }
+
+  draft.implementations["d"].cannot_send.push("f")
+  expect booked(draft) == ["g b>a passed_before, h b>a passed_before | f c>d passed_before"]
+}
