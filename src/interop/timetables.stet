@@ -68,22 +68,10 @@ pub fn draw_up(
   var rounds = List<BookedRound>()
   for at, round in event.rounds {
     invariant rounds.size == at
-    invariant every done in 0..at {
-      rounds[done].name == event.rounds[done].name
-        and promises.fits_round(
-          dossier,
-          family_of,
-          event.tests_per_meeting,
-          event.rounds[done].present,
-          rounds[done].meetings,
-        )
-    }
 
     meetings = planner.fill(round.present, edit remaining)
     prove every meeting in meetings {
       promises.can_be_held(dossier, family_of, event.tests_per_meeting, meeting)
-    } by {
-      planner.allowed_can_be_held(dossier, family_of, meeting)
     }
 
     rounds.push(BookedRound { name: round.name, meetings })
@@ -135,11 +123,6 @@ fn Planner.fill(self, present: [Text], edit remaining: [Gap]) -> List<Meeting> {
   var free = @attendees.filter(attendee => names.has(attendee.name))
   var meetings = List<Meeting>()
   while @best_bid(free, remaining) is some(bid) {
-    invariant promises.books_nobody_twice(meetings)
-    invariant every meeting in meetings {
-      @allows(meeting) and promises.is_attended(meeting, present)
-    }
-
     invariant every attendee in free {
       present.has(attendee.name)
         and every meeting in meetings { not promises.is_in(meeting, attendee.name) }

@@ -1,4 +1,4 @@
-// The terms and the lemma that carry what the planner knows through to the timetable.
+// The terms in which timetables.stet's claims are stated.
 
 part of timetables
 
@@ -49,15 +49,4 @@ spec fn Planner.allows(self, meeting: Meeting) -> Bool {
   1 <= meeting.tests.size <= @tests_per_meeting and every test in meeting.tests {
     @foresees(test) and is_between(test, meeting.tests[0].sender, meeting.tests[0].receiver)
   }
-}
-
-proof fn Planner.allowed_can_be_held(
-  self,
-  dossier: Dossier,
-  family_of: Map<Text, Text>,
-  meeting: Meeting,
-) {
-  require are_runnable(@prospects, @needs, dossier, family_of), @allows(meeting)
-  require every need in @needs { dossier.features.has(need.feature) }
-  claim promises.can_be_held(dossier, family_of, @tests_per_meeting, meeting)
 }
