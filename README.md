@@ -1,8 +1,9 @@
 # Interoperability Evidence Review
 
 Decides whether a protocol draft has enough independent, interoperating implementations to advance,
-feature by feature. It says which optional features could be cut, and which pairings to test next.
-It's a Stet library, src/interop, and a small command.
+feature by feature. It says which optional features could be cut, and which pairings to test next,
+and draws up the timetable for an interop event. It's a Stet library, src/interop, and a small
+command.
 
     stet build
     tmp/main examples/relay.json           # prints examples/relay.txt
@@ -24,6 +25,7 @@ The chair writes one JSON file. [examples/relay.json](examples/relay.json) is on
 | `codebases` | By name. Shared code that isn't tested itself. Each may have `ancestors`. |
 | `tests` | A list, in the order run. Each has a `feature`, `sender`, `receiver`, `revision`, and an `outcome` of `passed` or `failed`. |
 | `criteria` | The defaults are below. |
+| `event` | An interop event to [draw up a timetable for](#an-interop-event). |
 
     "criteria": {
       "mandatory": {"senders": 2, "receivers": 2},
@@ -31,7 +33,7 @@ The chair writes one JSON file. [examples/relay.json](examples/relay.json) is on
       "needed_changes_outdate": true
     }
 
-The last three fields may be left out. An unknown field or name is refused.
+The last four fields may be left out. An unknown field or name is refused.
 
 ## How it decides
 
@@ -49,6 +51,50 @@ The last three fields may be left out. An unknown field or name is refused.
 
 Planning looks at every pair of implementations, for each feature with a gap. That takes about
 100 MB of memory for 1,000 implementations, and 1.7 GB for 4,000.
+
+## An interop event
+
+The dossier may describe one event:
+
+    "event": {"tests_per_meeting": 2, "rounds": [
+      {"name": "am", "present": ["cedar", "birch", "ash-go"]},
+      {"name": "pm", "present": ["ash", "birch"]}]}
+
+All these fields are required, and either list may be empty. The limit is at least 1, no two rounds
+have the same name, and everyone present is a listed implementation. The order of `present`, and
+repeats in it, don't matter. With that event, the relay example's report gains two sections:
+
+    Timetable
+      am  1  birch -> ash-go  resumption   one has passed in its role with another partner
+      am  1  birch -> ash-go  compression  one has passed in its role with another partner
+      pm  1  ash -> birch     compression  failed last time, so it may need a fix first
+
+    If every booked test passes
+      the draft would be ready
+      there would be nothing to cut
+
+A line has the round, the meeting's number in that round, the test and its prospect. The forecast
+also says how many senders and receivers each feature would still lack. In JSON and in the library's
+report, they're `event.rounds` and `event.forecast`. A booking is never evidence, so the exit code
+and the rest of the report are as without the event.
+
+- A *meeting* is two implementations of different families, both present in its round. They run from
+  one to `tests_per_meeting` tests, in either direction. `cannot_send` and `cannot_receive` apply.
+- A test's *worth* is how many of its two roles give its feature a family that it still needs there,
+  supposing that every test booked so far passes. A test worth 0 is never booked. Prospects are as
+  in the pairings, and an *essential* feature is one that's held to the mandatory criteria.
+- A pair's meeting takes their best test, again and again, until it's full or none is worth
+  anything. The best is decided by, in order: an essential feature, greater worth, the better
+  prospect, the feature listed first, the sender listed first.
+- The rounds are filled in order. Each books the best meeting of two who are still free, again and
+  again. The best is decided by, in order: most worth on essential features, most worth in all,
+  fewest tests that failed last time, best prospects in total, the pair whose earlier member is
+  listed first, then likewise its other member.
+
+That rule doesn't look ahead, so **a better timetable may exist.**
+
+Each booking looks at every free pair and every feature with a gap. With ten rounds and a limit of
+4, that takes under 0.1 s for 200 untested features and 30 implementations, and 3 s for 500 and 100.
 
 ## The library
 
@@ -69,14 +115,15 @@ fn main() {
 
 ## What's proved, and what's tested
 
-The claims are at the top of `review`, in [interop.stet](src/interop/interop.stet), and
-[promises.stet](src/interop/promises.stet) defines their terms. They start from a `Dossier` and end
-at a `Report`, so reading JSON and printing are outside them.
+The claims are at the top of `review` and `forecast_comes_true`, in
+[interop.stet](src/interop/interop.stet), and [promises.stet](src/interop/promises.stet) defines
+their terms. They start from a `Dossier` and end at a `Report`, so reading JSON and printing are
+outside them.
 
 **Proved,** of every call of `review` that doesn't panic:
 
 - A dossier is refused exactly when it has no features or no revisions, uses a name that isn't
-  listed as the right kind of thing, lists a revision twice, or lists a name as both an
+  listed as the right kind of thing, lists a revision or a round twice, or lists a name as both an
   implementation and a codebase.
 - Each implementation is in the same family as all that it descends from, so those that share an
   ancestor count as one, however remote it is. Two implementations are only in one family if that
@@ -101,6 +148,13 @@ at a `Report`, so reading JSON and printing are outside them.
 - The families that are credited already, with those in the proposed tests, meet each feature's
   quorum in each role, or else the plan reports how many are missing. It only reports that when no
   test that could be run would add a family in that role.
+- All of that holds with an event too, so a booking is never credited and never sways a verdict.
+- There's a timetable exactly when there's an event, and it has the event's rounds, in order. Nobody
+  is booked twice in a round, or in a round that they miss. Each meeting is of two implementations
+  from different families, has from one test up to the limit, and asks neither for a role that it
+  lacks. Which meetings are booked, or that any are, is only tested.
+- If a pass for each booked test is added to the end of `tests`, and nothing else changes, the next
+  review has the forecast's verdict and cut, and each feature lacks just what was forecast.
 
 **Only tested,** against a plain model on random dossiers of up to five features and five
 implementations:
@@ -112,11 +166,18 @@ implementations:
 - That the proposed tests are the fewest, and then the likeliest, by a search of every set of tests.
   Each one's prospect is checked too, and so is the order of the pairings.
 
+**Only tested,** against a plain model on random events with up to eight implementations:
+
+- That the timetable is the one that the booking rule gives, with true prospects and no test worth 0.
+- That the rest of the report is identical to the one without the event.
+- That the forecast also comes true if the event is removed when its results are added.
+
 **Only tested,** by examples: reading JSON, including that an unknown field is refused; which
 problem a refusal names; the printed report; and the exit codes. test/large.py runs 225,000 tests,
-100 implementations with 500 untested features, a quorum of 201 among 200 implementations, and
-chains of 50,000 dependencies and ancestors. Each takes about a second or less.
+100 implementations with 500 untested features, a quorum of 201 among 200 implementations,
+chains of 50,000 dependencies and ancestors, an event of 100 meetings, and a meeting of 100,000
+tests. Each takes about a second or less.
 
-**Checked at run time:** that each number in the criteria is at least 1, some lookups by name and
-some arithmetic. Only a bug could make the last two fail. That a review always ends, and never
-panics, is only tested.
+**Checked at run time:** that each number in the criteria and an event's limit are at least 1, some
+lookups and some arithmetic. Only a bug could make the last two fail. That a review always ends, and
+never panics, is only tested.
