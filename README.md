@@ -94,7 +94,7 @@ and the rest of the report are as without the event.
 That rule doesn't look ahead, so **a better timetable may exist.**
 
 Each booking looks at every free pair and every feature with a gap. With ten rounds and a limit of
-4, that takes under 0.1 s for 200 untested features and 30 implementations, and 3 s for 500 and 100.
+4, that takes about 0.1 s for 200 untested features and 30 implementations, and 3 s for 500 and 100.
 
 ## The library
 
