@@ -2,21 +2,27 @@
 
 ## Open questions about the spec
 
-None.
+- Should the forks of a withdrawn implementation still count as one? The ticket says that the review
+  is as though it had never been listed, which would make two forks of it independent, and could
+  make a draft ready because a team gave up. That breaks rule 1, so the rule wins: ancestry is still
+  traced through a withdrawn implementation, as through a codebase, though the report doesn't name it.
 
 ## Rules that must always hold
 
-1. Implementations that share a code ancestor count as one, however remote the ancestor is. No
-   others are joined, except as that rule forces.
+1. Implementations that share a code ancestor count as one, however remote the ancestor is, and even
+   if it has been withdrawn. No others are joined, except as that rule forces.
 2. A test never supports a feature that changed after the revision tested.
 3. A proposed cut never removes a mandatory feature, or anything that a remaining feature needs.
 4. A draft is never called ready while a feature lacks independent senders or receivers.
-5. If the proposed tests pass, every gap that the listed implementations can close is closed.
+5. If the proposed tests pass, every gap is closed that can be by the implementations that haven't
+   been withdrawn.
 6. A name that isn't listed is refused, so that a misspelling can't pass for something new.
 7. Nobody is booked twice in a round, or in a round that they miss.
 8. If the booked tests pass and are added to the dossier, the next review says exactly what was
    forecast.
 9. A booking is never evidence: an event changes neither the exit code nor the rest of the report.
+10. A test with a withdrawn implementation never supports a feature.
+11. Nobody is ever asked to test with a withdrawn implementation.
 
 ## Rules that the owner has settled
 
@@ -30,7 +36,7 @@ None.
 - An optional feature that a mandatory one needs is held to the criteria for mandatory features
   alone, even if the group set those lower than the optional ones.
 - An implementation that descends from two unrelated ones makes all three count as one, even if it
-  has run no tests.
+  has run no tests, unless it has been withdrawn.
 - A pass still counts after its implementation says `cannot_send` or `cannot_receive`.
 - Suspicious ancestry is accepted. Names are compared exactly, so if `lib` and `Lib` are both
   listed, their forks count as two. A codebase may have one descendant, or none.
@@ -39,15 +45,23 @@ None.
   if that saves a test or narrows a gap, and is marked as having failed. After that, a feature's
   tests have the best prospects in total, where each prospect is one step worse than the one before.
 - Outdated results, and those within a family, still count toward a test's prospect. A pass that a
-  failure withdrew doesn't.
+  failure superseded doesn't, and nor does a test with a withdrawn implementation.
+- The review is as though a withdrawn implementation had never been listed. The report only names it
+  in its tests, which keep their numbers and are discarded as `withdrawn` before any other reason.
 
 ## Other rules
 
 - Families chain: if implementation A shares code with B, and B with C, all three count as one.
-- A codebase that no implementation descends from joins nobody, and is a family by itself.
+- A codebase that no implementation descends from, or only withdrawn ones, joins nobody, and is a
+  family by itself.
+- A withdrawn implementation that borrowed from two others only joins them if one that hasn't been
+  withdrawn descends from it.
+- A withdrawn implementation's entry and its tests are still checked, so an unknown name in them is
+  refused.
 - Features may need each other, and teams may have borrowed from each other. Cycles are accepted.
 - Of one pair's results for a feature in one direction, the one at the newest revision stands. At
-  the same revision, the one listed last does. So a failure can withdraw a pass, and a pass a failure.
+  the same revision, the one listed last does. So a failure can supersede a pass, and a pass a
+  failure.
 - A test supports only its own feature, and not the features that it needs.
 - An unready feature waits for each unready entry in its `needs`, as written. In a cycle, that can
   be itself, or a feature that's only waiting for it.
