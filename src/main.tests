@@ -177,3 +177,35 @@ test "a name can't forge a line of the timetable or the forecast" with scenarios
     expect not printed.bytes.has(0x1b)
   })
 }
+
+fn relay_with_cedar(withdrawn: Str) -> Text {
+  relay.replace(`"cedar": {`, `"cedar": {"withdrawn": ` + withdrawn + ", ")
+}
+
+test "an implementation that says it isn't withdrawn changes nothing" with scenarios {
+  with_tool(() => {
+    expect run_command("-", input: relay_with_cedar("false"))
+      == CommandResult { exit_code: 1, stdout: relay_report }
+    expect run_command("--json -", input: relay_with_cedar("false"))
+      == run_command("--json relay.json")
+  })
+}
+
+test "only an implementation can be withdrawn, and only by true or false" with scenarios {
+  faults = [
+    (relay_with_cedar(`"yes"`), "implementations.cedar.withdrawn: must be true or false"),
+    (relay_with_cedar("1"), "implementations.cedar.withdrawn: must be true or false"),
+    (relay_with_cedar("null"), "implementations.cedar.withdrawn: is null"),
+    (
+      relay.replace(`"librelay": {}`, `"librelay": {"withdrawn": true}`),
+      "codebases.librelay.withdrawn: line 15: the name at column 30 isn't allowed here",
+    ),
+  ]
+
+  with_tool(() => {
+    for (source, message) in faults {
+      expect run_command("-", input: source)
+        == CommandResult { exit_code: 2, stderr: "interop: {message}\n" }
+    }
+  })
+}

@@ -24,6 +24,8 @@ pub data Implementation {
   // Features that it shouldn't be asked to test in a role. Tests that it has run still count.
   cannot_send: List<Text> = [],
   cannot_receive: List<Text> = [],
+  // Its team has given up, so it's left out of the review. Its forks still count as one.
+  is_withdrawn: Bool = false,
 }
 
 // Code that implementations descend from, but that isn't tested itself.
@@ -54,6 +56,7 @@ pub data Round { name: Text, present: List<Text> }
 
 pub Dossier is Json { null_is_none = false }
 pub Feature is Json { is_optional as "optional" }
+pub Implementation is Json { is_withdrawn as "withdrawn" }
 
 // Why a dossier can't be reviewed.
 pub type Problem =
@@ -91,6 +94,11 @@ pub fn Dossier.from_json(source: [u8]) -> Dossier fails Problem {
 }
 
 pub fn Dossier.reviewed_revision(self) -> Text { @revisions[@revisions.size - 1].name }
+
+// The implementations that haven't been withdrawn, in the order listed.
+pub fn Dossier.active_names(self) -> List<Text> {
+  @implementations.keys().filter(name => not @implementations[name].is_withdrawn)
+}
 
 // Fails with the first problem that it finds.
 pub fn Dossier.validate(self) fails Problem {

@@ -49,7 +49,10 @@ test "a misspelled name is refused wherever it is" {
 
 test "a slip in any one word of a dossier that uses every field is refused" {
   full = valid
-    .replace(`"birch": {}`, `"birch": {"cannot_send": ["hello"], "cannot_receive": ["resume"]}`)
+    .replace(
+      `"birch": {}`,
+      `"birch": {"cannot_send": ["hello"], "cannot_receive": ["resume"], "withdrawn": true}`,
+    )
     .replace(
       `{"optional": {"senders": 1}}`,
       `{"optional": {"senders": 1}, "mandatory": {"receivers": 3}, "needed_changes_outdate": true}`,
@@ -127,4 +130,16 @@ test "each of an event's fields is required" {
   expect event_refusal(`{"tests_per_meeting": 1}`) == "event.rounds: is needed"
   expect rounds_refusal(`{"present": []}`) == "event.rounds[0].name: is needed"
   expect rounds_refusal(`{"name": "am"}`) == "event.rounds[0].present: is needed"
+}
+
+test "an implementation is only withdrawn if it says so" {
+  expect not Dossier.from_json(valid).implementations["birch"].is_withdrawn
+  choice = each(true, false)
+  source = valid.replace(`"birch": {}`, `"birch": {"withdrawn": ` + "{choice}}")
+  expect Dossier.from_json(source).implementations["birch"].is_withdrawn == choice
+}
+
+test "a misspelled name is refused in a withdrawn implementation too" {
+  expect refusal(`["lib"]`, `["x"], "withdrawn": true`)
+    == `implementation "ash" names an unknown ancestor, "x"`
 }

@@ -120,6 +120,8 @@ pub fn candidates(
       _rest.has(done) or listed.cannot_receive.has(feature) or has_party(receivers, done)
     }
 
+    if implementation.is_withdrawn { continue }
+
     family = family_of[name]
     if not implementation.cannot_send.has(feature) {
       senders.push(Party { name, family, has_passed: have_sent.has(name) })

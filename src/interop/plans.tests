@@ -1,6 +1,6 @@
 import ./dossier { Feature, Quorum }
 import ./interop { review }
-import ./samples { both_ways, failure, pass, sample }
+import ./samples { both_ways, failure, pass, sample, with_withdrawn }
 
 // A line for each proposed test, in the plan's order.
 fn proposed(draft: Dossier) -> List<Text> {
@@ -105,4 +105,10 @@ test "nobody is asked to take a role that it lacks" {
   for name in ["a", "c", "d"] { draft.implementations[name].cannot_receive = ["hello"] }
   expect proposed(draft) == ["c>b hello untried", "d>b hello untried"]
   expect review(draft).plan.shortfalls == [Shortfall { feature: "hello", senders: 0, receivers: 1 }]
+}
+
+test "a withdrawn implementation isn't proposed, even if nobody else could close the gap" {
+  expect proposed(with_withdrawn(["w", "a", "b"])) == ["a>b f untried", "b>a f untried"]
+  expect review(with_withdrawn(["a", "w"])).plan
+    == Plan { pairings: [], shortfalls: [Shortfall { feature: "f", senders: 2, receivers: 2 }] }
 }

@@ -35,3 +35,12 @@ pub fn with_event(features: [Text], teams: [Text], limit: Int, rounds: Int = 1) 
     },
   }
 }
+
+// One mandatory feature, f, and unrelated implementations, of which w is withdrawn.
+pub fn with_withdrawn(teams: [Text]) -> Dossier {
+  Dossier {
+    ..sample(),
+    features: Map.of_pairs([("f", Feature {})]),
+    implementations: Map.of(teams, name => (name, Implementation { is_withdrawn: name == "w" })),
+  }
+}

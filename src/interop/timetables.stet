@@ -55,7 +55,7 @@ pub fn draw_up(
   })
 
   coming = Set.of(event.rounds.flat_map(round => round.present))
-  names = dossier.implementations.keys().filter(name => coming.has(name))
+  names = dossier.active_names().filter(name => coming.has(name))
   planner = Planner {
     tests_per_meeting: event.tests_per_meeting,
     attendees: names.map(name => Attendee { name, family: family_of[name] }),

@@ -1,6 +1,6 @@
 import ./dossier { Codebase, Implementation, Quorum, Round }
 import ./interop { Cut, Forecast, Shortfall, Timetable, review }
-import ./samples { failure, pass, with_event }
+import ./samples { failure, pass, with_event, with_withdrawn }
 
 fn timetable(draft: Dossier) -> Timetable { review(draft).event else panic("it has an event") }
 
@@ -130,4 +130,18 @@ test "the best prospect adds no steps, so two such tests tie with one of the sam
 
   draft.implementations["d"].cannot_send.push("f")
   expect booked(draft) == ["g b>a passed_before, h b>a passed_before | f c>d passed_before"]
+}
+
+test "a withdrawn implementation isn't booked, even if it's present" {
+  var draft = with_withdrawn(["w", "a", "b"])
+  draft.event = Event {
+    tests_per_meeting: 2,
+    rounds: [
+      Round { name: "am", present: ["w", "a"] },
+      Round { name: "pm", present: ["w", "a", "b"] },
+    ],
+  }
+
+  expect booked(draft) == ["", "f a>b, f b>a"]
+  expect timetable(draft).forecast == ready()
 }
