@@ -209,3 +209,50 @@ test "only an implementation can be withdrawn, and only by true or false" with s
     }
   })
 }
+
+test "a withdrawn implementation is only named in the discarded tests" with scenarios {
+  report = """
+    draft-example-relay, revision 02: unready
+
+    Features
+      name         held to    senders         receivers       verdict
+      handshake    mandatory  2/2 ash, birch  2/2 birch, ash  ready
+      streams      mandatory  0/2             0/2             unready
+      resumption   optional   1/2 ash         1/2 birch       unready
+      early-data   optional   2/2 ash, birch  2/2 birch, ash  unready, waits for resumption
+      compression  optional   0/2             0/2             unready, waits for streams
+
+    These optional features could be cut together, but that wouldn't leave a ready draft
+      resumption
+      early-data
+      compression
+
+    Pairings to test next
+      birch -> ash     streams      neither has passed in its role
+      birch -> ash     resumption   passed on an older revision
+      ash -> birch     streams      neither has passed in its role
+      birch -> ash-go  compression  one has passed in its role with another partner
+      ash-go -> birch  compression  neither has passed in its role
+
+    Counted as one implementation
+      ash, ash-go, librelay
+
+    Current failures
+      compression  ash -> birch  failed at 02
+
+    Discarded tests
+      #3  resumption   birch -> ash     passed at 00  the feature has changed since
+      #4  streams      ash-go -> cedar  passed at 01  one of the two has been withdrawn
+      #5  streams      cedar -> birch   passed at 01  one of the two has been withdrawn
+      #9  compression  ash -> ash-go    passed at 02  the two aren't independent
+
+    """
+
+  with_tool(() => {
+    expect run_command("-", input: relay_with_cedar("true"))
+      == CommandResult { exit_code: 1, stdout: report }
+    expect run_command("--json -", input: relay_with_cedar("true")).stdout
+        .count(`"reason": "withdrawn"`)
+      == 2
+  })
+}

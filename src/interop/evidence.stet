@@ -9,7 +9,8 @@ import ./promises { changed_after, counts_at, is_newer, need_changed_after, plac
 pub data Evidence {
   current: List<Test>,
   discarded: List<Discarded>,
-  newest: List<Test>,  // One for each subject, current or not. These are only hints for planning.
+  // Hints for planning: one for each subject, current or not, unless one of its two is withdrawn.
+  newest: List<Test>,
 }
 
 // `number` is the test's place in the dossier, counting from 1.
@@ -17,6 +18,7 @@ pub data Discarded { number: Int, test: Test, reason: Reason }
 
 // If several of these apply, a test gets the first.
 pub table Reason | description: Str {
+  withdrawn      | "one of the two has been withdrawn"
   outdated       | "the feature has changed since"
   need_changed   | "something that the feature needs has changed since"
   same_family    | "the two aren't independent"
@@ -41,7 +43,7 @@ pub fn sift(dossier: Dossier, family_of: Map<Text, Text>) -> Evidence {
 
     is_newest = newest[subject(test)] == index
     prove is_newest == not promises.is_superseded(dossier, index)
-    verdict = objection(test, history, family_of, is_newest)
+    verdict = objection(dossier, test, history, family_of, is_newest)
     prove (verdict is none) == counts_at(dossier, family_of, index)
     match verdict {
       some(reason) => discarded.push(Discarded { number: index + 1, test, reason })
@@ -49,10 +51,25 @@ pub fn sift(dossier: Dossier, family_of: Map<Text, Text>) -> Evidence {
     }
   }
 
-  Evidence { current, discarded, newest: newest.map((_, index) => dossier.tests[index]) }
+  var hints = newest.map((_, index) => dossier.tests[index])
+  hints.retain(test => not has_withdrawn_party(dossier, test))
+  Evidence { current, discarded, newest: hints }
 }
 
-fn objection(test: Test, history: History, family_of: Map<Text, Text>, is_newest: Bool) -> Reason? {
+fn has_withdrawn_party(dossier: Dossier, test: Test) -> Bool {
+  dossier.implementations[test.sender].is_withdrawn
+    or dossier.implementations[test.receiver].is_withdrawn
+}
+
+fn objection(
+  dossier: Dossier,
+  test: Test,
+  history: History,
+  family_of: Map<Text, Text>,
+  is_newest: Bool,
+) -> Reason? {
+  if has_withdrawn_party(dossier, test) { return :withdrawn }
+
   tested = history.positions[test.revision]
   if tested < history.own_change.of(test.feature) { return :outdated }
   if tested < history.needed_change.of(test.feature) { return :need_changed }

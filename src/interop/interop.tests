@@ -1,4 +1,4 @@
-import ./samples { both_ways, failure, pass, sample }
+import ./samples { both_ways, failure, pass, sample, with_withdrawn }
 
 fn unready_features(report: Report) -> List<Text> {
   report.features.filter((_, finding) => not finding.is_ready).keys()
@@ -77,3 +77,36 @@ test "an optional feature has its own criteria, unless a mandatory one needs it"
 }
 
 expect review(Dossier { ..sample(), tests: [pass("a", "z")] }) fails :unknown(:implementation, _, _)
+
+fn reasons(report: Report) -> List<(Int, Reason)> {
+  report.discarded.map(discarded => (discarded.number, discarded.reason))
+}
+
+test "a test with a withdrawn implementation gives its partner no credit, failure or prospect" {
+  var draft = with_withdrawn(["a", "b", "w"])
+  draft.tests = [pass("a", "w", "f"), pass("w", "a", "f"), failure("w", "b", "f")]
+  report = review(draft)
+  expect reasons(report) == [(1, :withdrawn), (2, :withdrawn), (3, :withdrawn)]
+  expect report.features["f"].support == Support {}
+
+  untried = Map.of_pairs([(Text("f"), Prospect.untried)])
+  expect report.plan.pairings == [
+    Pairing { sender: "a", receiver: "b", features: untried },
+    Pairing { sender: "b", receiver: "a", features: untried },
+  ]
+
+  draft.implementations["w"].is_withdrawn = false
+  expect review(draft).is_ready
+}
+
+test "a withdrawal comes before a change as the reason, and everyone may be withdrawn" {
+  var draft = with_withdrawn(["a", "w"])
+  draft.tests = [pass("a", "w", "f", "00"), pass("w", "a", "f", "00")]
+  draft.revisions[1].changes = ["f"]
+  draft.implementations["a"].is_withdrawn = each(false, true)
+
+  report = review(draft)
+  expect reasons(report) == [(1, :withdrawn), (2, :withdrawn)]
+  expect report.plan
+    == Plan { pairings: [], shortfalls: [Shortfall { feature: "f", senders: 2, receivers: 2 }] }
+}

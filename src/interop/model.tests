@@ -78,6 +78,14 @@ fn closure(start: Text, step: fn(Text) -> List<Text>) -> List<Text> {
   found
 }
 
+fn is_withdrawn(draft: Dossier, name: Text) -> Bool {
+  draft.implementations.get(name) is some(team) and team.is_withdrawn
+}
+
+fn involves_withdrawn(draft: Dossier, one: Text, other: Text) -> Bool {
+  is_withdrawn(draft, one) or is_withdrawn(draft, other)
+}
+
 fn lineage(draft: Dossier, name: Text) -> List<Text> {
   closure(name, child => if draft.codebases.has(child) {
     draft.codebases[child].ancestors
@@ -126,6 +134,7 @@ fn reason_against(draft: Dossier, families: Map<Text, Text>, index: Int) -> Reas
   changed = draft.revisions.last_items(age(draft, test)).flat_map(later => later.changes)
   needs_changed = with_needs(draft, test.feature).any(name => changed.has(name))
 
+  if involves_withdrawn(draft, test.sender, test.receiver) { return :withdrawn }
   if changed.has(test.feature) { return :outdated }
   if needs_changed and draft.criteria.needed_changes_outdate { return :need_changed }
   if families[test.sender] == families[test.receiver] { return :same_family }
@@ -205,14 +214,16 @@ fn check_cut(draft: Dossier, report: Report) {
 }
 
 fn could_run(draft: Dossier, feature: Text, sender: Text, receiver: Text) -> Bool {
-  not draft.implementations[sender].cannot_send.has(feature)
+  not involves_withdrawn(draft, sender, receiver)
+    and not draft.implementations[sender].cannot_send.has(feature)
     and not draft.implementations[receiver].cannot_receive.has(feature)
 }
 
-// Each pair's newest result for a feature, whether or not it counts.
+// Each active pair's newest result for a feature, whether or not it counts.
 fn last_results(draft: Dossier, feature: Text) -> List<Test> {
   var results = List<Test>()
   for index, test in draft.tests {
+    if involves_withdrawn(draft, test.sender, test.receiver) { continue }
     if test.feature == feature and not is_superseded(draft, index) { results.push(test) }
   }
 
@@ -364,7 +375,9 @@ test "so do these fixed dossiers, which include each kind of result" {
   expect reports.count(report => not report.is_ready and report.plan.shortfalls.is_empty()) >= 10
   expect reports.count(report => not report.plan.shortfalls.is_empty()) >= 10
   expect reports.count(report => report.features.any((_, it) => it.unready_needs.size > 0)) >= 10
-  for reason in Reason.all {
+
+  // These withdraw nobody. The dossiers that do are at the end of this file.
+  for reason in Reason.all.filter(it => it != :withdrawn) {
     expect reports.count(report => report.discarded.any(it => it.reason == reason)) >= 10
   }
 
@@ -464,8 +477,8 @@ fn agenda_for(draft: Dossier, report: Report, booked: [Booking], one: Text, othe
   for feature, _ in draft.features {
     results = last_results(draft, feature)
     for (sender, receiver) in [(one, other), (other, one)] {
-      if report.families[one] != report.families[other]
-          and could_run(draft, feature, sender, receiver) {
+      if could_run(draft, feature, sender, receiver)
+          and report.families[one] != report.families[other] {
         possible.push(Booking {
           feature,
           sender,
@@ -614,5 +627,37 @@ test "so do these fixed events, which include each kind of booking and forecast"
 
   for kind in Prospect.all {
     expect meetings.count(meeting => meeting.tests.any(test => test.prospect == kind)) >= 10
+  }
+}
+
+// Withdraws about a third of the teams, and gives those more ancestors and more forks.
+fn with_withdrawals(take draft: Dossier, seed: u64) -> Dossier {
+  var rng = random.new(seed +% 1_000_000), result = draft
+  teams = result.implementations.keys()
+  for name in some_of(edit rng, teams, 3) {
+    result.implementations[name].is_withdrawn = true
+    result.implementations[name].ancestors += some_of(edit rng, teams + result.codebases.keys(), 4)
+    for fork in some_of(edit rng, teams, 4) { result.implementations[fork].ancestors.push(name) }
+  }
+
+  result
+}
+
+fn check_withdrawals(seed: u64) -> Report {
+  _ = check_event(with_withdrawals(with_random_event(seed), seed))
+  _ = check_everything(with_withdrawals(with_many_choices(seed), seed))
+  check_everything(with_withdrawals(random_dossier(seed), seed))
+}
+
+test "reviews and timetables still agree with the model when teams are withdrawn" (seed: u64) {
+  _ = check_withdrawals(seed)
+}
+
+test "so do these fixed dossiers, which have each other reason beside a withdrawal" {
+  set_time_limit(120s)
+  reports = List.filled_by(500, seed => check_withdrawals(u64(seed)))
+  affected = reports.filter(report => report.discarded.any(it => it.reason == :withdrawn))
+  for reason in Reason.all {
+    expect affected.count(report => report.discarded.any(it => it.reason == reason)) >= 10
   }
 }

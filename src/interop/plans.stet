@@ -21,7 +21,7 @@ pub data Shortfall { feature: Text, senders: Int, receivers: Int }
 // The tests to propose for one feature, and how many families it would still lack in each role.
 data Remedy { proposals: List<Proposal>, senders: Int, receivers: Int }
 
-// `newest` has the newest result for each feature, sender and receiver, even if it was discarded.
+// `newest` has each active pair's newest result for each feature, even if it was discarded.
 pub fn propose(
   dossier: Dossier,
   family_of: Map<Text, Text>,

@@ -37,7 +37,7 @@ data Offer { need: Int, is_essential: Bool, is_reversed: Bool, worth: Worth, pro
 // The meeting that a pair would have, if it were booked next. `one` is listed before `other`.
 type Bid { one: Attendee, other: Attendee, offers: List<Offer> }
 
-// `newest` has the newest result for each feature, sender and receiver, even if it was discarded.
+// `newest` has each active pair's newest result for each feature, even if it was discarded.
 pub fn draw_up(
   dossier: Dossier,
   event: Event,
