@@ -1,5 +1,5 @@
 import interop {
-  Criteria, Dossier, Event, Feature, Implementation, Outcome, Quorum, Revision, Round,
+  Codebase, Criteria, Dossier, Event, Feature, Implementation, Outcome, Quorum, Revision, Round,
 }
 
 fn result(
@@ -125,4 +125,21 @@ test "an event with no rounds says so, and still has a forecast" {
       cutting x, y wouldn't leave a ready draft
 
     """
+}
+
+test "a withdrawn implementation isn't counted with its relatives" {
+  fork = Implementation { ancestors: ["lib"] }
+  draft = Dossier {
+    ..crowded(),
+    implementations: Map.of_pairs([
+      ("w", Implementation { ..fork, is_withdrawn: true }),
+      ("a", fork),
+      ("b", fork),
+      ("c", Implementation {}),
+    ]),
+    codebases: Map.of_pairs([("lib", Codebase {})]),
+    tests: [],
+  }
+
+  expect family_rows(interop.review(draft)) == [["a, b, lib"]]
 }

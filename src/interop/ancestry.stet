@@ -6,15 +6,17 @@ import ./dossier { Dossier }
 import ./levels { Levels, Link, comes_from, comes_within }
 import ./promises { Steps, descends_from, descends_within, is_child }
 
-// The family of each implementation and codebase, which is named after its first listed member.
-// If implementation A shares code with B, and B with C, all three are one family.
+// The family of each active implementation and codebase, which is named after its first listed
+// member. If implementation A shares code with B, and B with C, all three are one family. One
+// that's withdrawn is in no family, but ancestry is traced through it, since its forks still share
+// its code.
 pub fn families(dossier: Dossier) -> Map<Text, Text> {
   proved require promises.is_valid(dossier)
   claim promises.joins_ancestors(dossier, result)
   claim promises.counts_relatives_as_one(dossier, result)
   claim promises.joins_only_relatives(dossier, result)
 
-  names = dossier.implementations.keys() + dossier.codebases.keys()
+  names = dossier.active_names() + dossier.codebases.keys()
   var ranks = rank_in_order(names)
   spec start = ranks
   links = kinship(dossier)
@@ -61,15 +63,15 @@ fn name_by_rank(names: [Text], ranks: Levels) -> Map<Text, Text> {
   family_of
 }
 
-// Links each name with its ancestors, both ways. A codebase that no implementation descends from is
-// left out, since borrowing from two teams doesn't make those two share any code.
+// Links each name with its ancestors, both ways. Code that no active implementation descends from
+// is left out, since borrowing from two teams doesn't make those two share any code.
 fn kinship(dossier: Dossier) -> List<Link> {
   claim has_all_kin(dossier, result)
   claim every link in result { are_kin(dossier, link.from, link.to) }
 
   upward = links_to_ancestors(dossier)
   var in_use = Levels.new()
-  in_use.raise_all(dossier.implementations.keys(), 1)
+  in_use.raise_all(dossier.active_names(), 1)
   spec start = in_use
   in_use.spread(upward)
   prove every name: Text { in_use.is_marked(name) == is_in_use(dossier, name) } by {

@@ -37,3 +37,34 @@ test "teams may have borrowed from each other" {
   dossier.implementations["b"].ancestors = ["a"]
   expect family_names(dossier) == "a a c d"
 }
+
+// Each name that has a family, and that family, once a is withdrawn.
+fn without_a(dossier: Dossier) -> Text {
+  var smaller = copy dossier
+  smaller.implementations["a"].is_withdrawn = true
+  families(smaller).map((name, family) => "{name}:{family}").join(" ")
+}
+
+test "the forks of a withdrawn implementation still count as one, under the first fork's name" {
+  var dossier = sample()
+  for name in ["b", "d"] { dossier.implementations[name].ancestors = ["a"] }
+  expect without_a(dossier) == "b:b c:c d:b"
+}
+
+test "ancestry is traced through a withdrawn implementation" {
+  var dossier = sample()
+  dossier.codebases["lib"] = Codebase {}
+  for name in ["a", "c"] { dossier.implementations[name].ancestors = ["lib"] }
+  dossier.implementations["d"].ancestors = ["a"]
+  expect without_a(dossier) == "b:b c:c d:c lib:c"
+}
+
+test "a withdrawn implementation only joins its ancestors if an active one descends from it" {
+  var dossier = sample()
+  dossier.codebases["lib"] = Codebase {}
+  dossier.implementations["a"].ancestors = ["b", "c", "lib"]
+  expect without_a(dossier) == "b:b c:c d:d lib:lib"
+
+  dossier.implementations["d"].ancestors = ["a"]
+  expect without_a(dossier) == "b:b c:b d:b lib:b"
+}

@@ -2,7 +2,8 @@
 // advance. Build a Dossier, or read one with `Dossier.from_json`, and pass it to `review`.
 //
 // Implementations that share a code ancestor are a *family*, and count as one. A feature's *quorum*
-// is how many families have to be shown sending it, and how many receiving it.
+// is how many families have to be shown sending it, and how many receiving it. An implementation is
+// *active* unless it has been withdrawn.
 
 pub module
 
@@ -58,7 +59,7 @@ pub data Report {
   features: Map<Text, Finding>,
   cut: Cut,
   plan: Plan,
-  families: Map<Text, Text>,  // The family of each implementation and codebase.
+  families: Map<Text, Text>,  // The family of each active implementation and codebase.
   discarded: List<Discarded>,
   event: Timetable? = none,  // Only if the dossier has an event.
 }

@@ -103,10 +103,33 @@ test "a withdrawal comes before a change as the reason, and everyone may be with
   var draft = with_withdrawn(["a", "w"])
   draft.tests = [pass("a", "w", "f", "00"), pass("w", "a", "f", "00")]
   draft.revisions[1].changes = ["f"]
-  draft.implementations["a"].is_withdrawn = each(false, true)
+  is_a_withdrawn = each(false, true)
+  draft.implementations["a"].is_withdrawn = is_a_withdrawn
 
   report = review(draft)
   expect reasons(report) == [(1, :withdrawn), (2, :withdrawn)]
+  expect report.families.keys() == if is_a_withdrawn { [] } else { ["a"] }
   expect report.plan
     == Plan { pairings: [], shortfalls: [Shortfall { feature: "f", senders: 2, receivers: 2 }] }
+}
+
+test "no family is named after a withdrawn implementation, even if it's listed first" {
+  var draft = with_withdrawn(["w", "a", "b", "c"])
+  draft.codebases["lib"] = Codebase {}
+  for name in ["w", "a", "b"] { draft.implementations[name].ancestors = ["lib"] }
+  draft.tests = [pass("a", "c", "f"), pass("c", "b", "f"), pass("w", "a", "f")]
+
+  report = review(draft)
+  expect report.is_ready and reasons(report) == [(3, :withdrawn)]
+  expect report.features["f"].support.senders.keys() == ["a", "c"]
+  expect report.features["f"].support.receivers.keys() == ["c", "a"]
+  expect report.families.map((name, family) => "{name}:{family}") == ["a:a", "b:a", "c:c", "lib:a"]
+}
+
+test "withdrawing a parent doesn't let its forks make a draft ready" {
+  var draft = Dossier { ..with_withdrawn(["w", "a", "b"]), tests: both_ways("f") }
+  for name in ["a", "b"] { draft.implementations[name].ancestors = ["w"] }
+
+  report = review(draft)
+  expect not report.is_ready and reasons(report) == [(1, :same_family), (2, :same_family)]
 }

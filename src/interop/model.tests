@@ -86,6 +86,10 @@ fn involves_withdrawn(draft: Dossier, one: Text, other: Text) -> Bool {
   is_withdrawn(draft, one) or is_withdrawn(draft, other)
 }
 
+fn active_teams(draft: Dossier) -> List<Text> {
+  draft.implementations.filter((_, team) => not team.is_withdrawn).keys()
+}
+
 fn lineage(draft: Dossier, name: Text) -> List<Text> {
   closure(name, child => if draft.codebases.has(child) {
     draft.codebases[child].ancestors
@@ -94,10 +98,10 @@ fn lineage(draft: Dossier, name: Text) -> List<Text> {
   })
 }
 
-// The first listed of the implementations that count as one with this one. A codebase goes with
-// those that descend from it, and is alone if none does.
+// The first listed of the active implementations that count as one with this one. A codebase goes
+// with those that descend from it, and is alone if none does.
 fn family(draft: Dossier, name: Text) -> Text {
-  teams = draft.implementations.keys()
+  teams = active_teams(draft)
   heir = teams.first_where(team => lineage(draft, team).has(name)) else return name
   kin = closure(
     heir,
@@ -150,7 +154,7 @@ fn check_against_model(draft: Dossier, report: Report) {
   expect (report.draft, report.revision) == (draft.draft, draft.revisions.reversed()[0].name)
   expect report.features.keys() == draft.features.keys()
 
-  everyone = draft.implementations.keys() + draft.codebases.keys()
+  everyone = active_teams(draft) + draft.codebases.keys()
   families = Map.of(everyone, name => (name, family(draft, name)))
   expect report.families == families
 
@@ -279,7 +283,7 @@ table distance(outlook: Prospect) -> Int {
 // cost that gets there. A set of families is a bit mask. Sets are visited by how few tests reach
 // them, so each has its final cost by then.
 fn best_plan(draft: Dossier, report: Report, feature: Text) -> (Int, Int, Cost) {
-  teams = draft.implementations.keys()
+  teams = active_teams(draft)
   bit = Map.of(teams, name => (name, 1 << (teams.find(report.families[name]) else panic("listed"))))
   finding = report.features[feature]
   start = (
