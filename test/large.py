@@ -115,9 +115,26 @@ def long_meeting():
     assert [len(meeting["tests"]) for meetings in rounds for meeting in meetings] == [100_000]
 
 
+def many_withdrawn():
+    # Two teams are forks of the two ends of a long chain of withdrawn ones, and a third isn't.
+    length = 50_000
+    teams = {f"w{n}": {"withdrawn": True, "ancestors": [f"w{n + 1}"]} for n in range(length)}
+    teams[f"w{length}"] = {"withdrawn": True}
+    tests = [passed("f", a, b) for name in teams for a, b in [(name, "c"), ("c", name)]]
+    teams.update({"a": {"ancestors": ["w0"]}, "b": {"ancestors": [f"w{length}"]}, "c": {}})
+    event = {"tests_per_meeting": 2, "rounds": [{"name": "am", "present": list(teams)}]}
+    report = review("many withdrawn", {"f": {}}, teams, tests, event=event)
+    assert report["families"] == {"a": "a", "b": "a", "c": "c"}
+    assert [test["reason"] for test in report["discarded"]] == ["withdrawn"] * len(tests)
+    [meeting] = report["event"]["rounds"][0]["meetings"]
+    assert [(t["sender"], t["receiver"]) for t in meeting["tests"]] == [("a", "c"), ("c", "a")]
+    assert not report["is_ready"] and report["event"]["forecast"]["is_ready"]
+
+
 many_tests()
 many_gaps()
 large_quorum()
 long_chains()
 large_event()
 long_meeting()
+many_withdrawn()

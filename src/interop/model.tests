@@ -647,13 +647,57 @@ fn with_withdrawals(take draft: Dossier, seed: u64) -> Dossier {
   result
 }
 
-fn check_withdrawals(seed: u64) -> Report {
-  _ = check_event(with_withdrawals(with_random_event(seed), seed))
-  _ = check_everything(with_withdrawals(with_many_choices(seed), seed))
-  check_everything(with_withdrawals(random_dossier(seed), seed))
+// Purges the withdrawn teams as a chair would. One that's named as an ancestor stays as a codebase.
+fn purged(draft: Dossier) -> Dossier {
+  ancestors = draft.implementations.values().flat_map(it => it.ancestors)
+    + draft.codebases.values().flat_map(it => it.ancestors)
+
+  var smaller = copy draft
+  smaller.implementations.retain((_, team) => not team.is_withdrawn)
+  smaller.tests.retain(test => not involves_withdrawn(draft, test.sender, test.receiver))
+  for name, team in draft.implementations {
+    if team.is_withdrawn and ancestors.has(name) {
+      smaller.codebases[name] = Codebase { ancestors: team.ancestors }
+    }
+  }
+
+  if edit smaller.event is some(event) {
+    for edit round in event.rounds { round.present.retain(name => not is_withdrawn(draft, name)) }
+  }
+
+  smaller
 }
 
-test "reviews and timetables still agree with the model when teams are withdrawn" (seed: u64) {
+// Apart from the discarded tests, the report is the purged dossier's, even in its order.
+fn check_as_if_never_listed(draft: Dossier) {
+  var report = review(draft), expected = review(purged(draft))
+  expect report.discarded.filter(it => it.reason != :withdrawn).map(it => (it.test, it.reason))
+    == expected.discarded.map(it => (it.test, it.reason))
+
+  report.discarded = []
+  expected.discarded = []
+  expected.families.retain((name, _) => not is_withdrawn(draft, name))
+  printed = json.encode(report)
+  expect printed == json.encode(expected)
+  for name, team in draft.implementations {
+    if team.is_withdrawn { expect not printed.contains(json.quote(name)) }
+  }
+}
+
+fn check_withdrawals(seed: u64) -> Report {
+  eventful = with_withdrawals(with_random_event(seed), seed)
+  choices = with_withdrawals(with_many_choices(seed), seed)
+  plain = with_withdrawals(random_dossier(seed), seed)
+  for draft in [eventful, choices, plain] { check_as_if_never_listed(draft) }
+
+  _ = check_event(eventful)
+  _ = check_everything(choices)
+  check_everything(plain)
+}
+
+test "a review with withdrawn teams agrees with the model, and with one that purges them" (
+  seed: u64,
+) {
   _ = check_withdrawals(seed)
 }
 
