@@ -4,7 +4,7 @@ part proofs/ancestry
 
 import ./dossier { Dossier }
 import ./levels { Levels, Link, comes_from, comes_within }
-import ./promises { Steps, descends_from, descends_within, is_child }
+import ./promises { Steps, descends_from, descends_within, is_active, is_child }
 
 // The family of each active implementation and codebase, which is named after its first listed
 // member. If implementation A shares code with B, and B with C, all three are one family. One
@@ -15,6 +15,7 @@ pub fn families(dossier: Dossier) -> Map<Text, Text> {
   claim promises.joins_ancestors(dossier, result)
   claim promises.counts_relatives_as_one(dossier, result)
   claim promises.joins_only_relatives(dossier, result)
+  claim promises.omits_withdrawn(dossier, result)
 
   names = dossier.active_names() + dossier.codebases.keys()
   var ranks = rank_in_order(names)
@@ -25,14 +26,20 @@ pub fn families(dossier: Dossier) -> Map<Text, Text> {
 
   prove every name, _ in dossier.implementations {
     every ancestor: Text {
-      if descends_from(dossier, name, ancestor) { promises.same_family(family_of, name, ancestor) }
+      if is_active(dossier, name) and descends_from(dossier, name, ancestor) {
+        ranks.of(name) == ranks.of(ancestor)
+          and (promises.is_withdrawn(dossier, ancestor)
+            or promises.same_family(family_of, name, ancestor))
+      }
     }
   } by {
     ranks_agree(dossier, links, ranks, name, ancestor)
   }
 
   prove every name, _ in dossier.implementations {
-    family_of.has(name) and is_tied(dossier, family_of[name], name)
+    if is_active(dossier, name) {
+      family_of.has(name) and is_tied(dossier, family_of[name], name)
+    }
   } by {
     traces_to_root(dossier, start, links, family_of[name], name, ranks.of(name))
   }
@@ -57,6 +64,8 @@ fn name_by_rank(names: [Text], ranks: Levels) -> Map<Text, Text> {
   claim every name in names {
     result.has(name) and result.get(name) == names.get(names.size - ranks.of(name))
   }
+
+  claim every name, family in result { names.has(name) and names.has(family) }
 
   var family_of = Map<Text, Text>()
   for name in names { family_of[name] = names[names.size - ranks.of(name)] }

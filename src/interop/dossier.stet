@@ -97,6 +97,8 @@ pub fn Dossier.reviewed_revision(self) -> Text { @revisions[@revisions.size - 1]
 
 // The implementations that haven't been withdrawn, in the order listed.
 pub fn Dossier.active_names(self) -> List<Text> {
+  claim every name: Text { result.has(name) == promises.is_active(self, name) }
+
   @implementations.keys().filter(name => not @implementations[name].is_withdrawn)
 }
 

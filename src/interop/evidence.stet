@@ -32,6 +32,11 @@ pub fn sift(dossier: Dossier, family_of: Map<Text, Text>) -> Evidence {
     if counts_at(dossier, family_of, index) { result.current.has(test) }
   }
 
+  claim every index, test in dossier.tests {
+    promises.are_active(dossier, test.sender, test.receiver)
+      or promises.is_listed_as_withdrawn(dossier, result.discarded, index)
+  }
+
   history = History.of(dossier)
   newest = newest_tests(dossier, history)
 
@@ -39,6 +44,11 @@ pub fn sift(dossier: Dossier, family_of: Map<Text, Text>) -> Evidence {
   for index, test in dossier.tests {
     invariant every done in 0..index {
       if counts_at(dossier, family_of, done) { current.has(dossier.tests[done]) }
+    }
+
+    invariant every done in 0..index {
+      promises.are_active(dossier, dossier.tests[done].sender, dossier.tests[done].receiver)
+        or promises.is_listed_as_withdrawn(dossier, discarded, done)
     }
 
     is_newest = newest[subject(test)] == index

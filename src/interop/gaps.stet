@@ -4,7 +4,7 @@ part proofs/gaps
 
 import ./dossier { Dossier, Outcome, Test }
 import ./matching { Demand, Offer }
-import ./promises { Role, can_test }
+import ./promises { Role, can_test, is_active }
 import ./readiness { Finding }
 
 // How likely a proposed test is to pass, best first. Outdated results are still good hints.
@@ -113,11 +113,17 @@ pub fn candidates(
     }
 
     invariant every done, listed in dossier.implementations {
-      _rest.has(done) or listed.cannot_send.has(feature) or has_party(senders, done)
+      _rest.has(done)
+        or listed.is_withdrawn
+        or listed.cannot_send.has(feature)
+        or has_party(senders, done)
     }
 
     invariant every done, listed in dossier.implementations {
-      _rest.has(done) or listed.cannot_receive.has(feature) or has_party(receivers, done)
+      _rest.has(done)
+        or listed.is_withdrawn
+        or listed.cannot_receive.has(feature)
+        or has_party(receivers, done)
     }
 
     if implementation.is_withdrawn { continue }

@@ -78,6 +78,24 @@ pub fn review(dossier: Dossier) -> Report fails Problem {
   claim if succeeds { promises.counts_relatives_as_one(dossier, result.families) }
   claim if succeeds { promises.joins_only_relatives(dossier, result.families) }
 
+  // A withdrawn implementation isn't in the families, and a test with one never supports a feature.
+  claim if succeeds { promises.omits_withdrawn(dossier, result.families) }
+  claim if succeeds {
+    every _, finding in result.features {
+      every pass in finding.support.passes {
+        promises.are_active(dossier, pass.sender, pass.receiver)
+      }
+    }
+  }
+
+  // The chair keeps the record of each such test.
+  claim if succeeds {
+    every index, test in dossier.tests {
+      promises.are_active(dossier, test.sender, test.receiver)
+        or promises.is_listed_as_withdrawn(dossier, result.discarded, index)
+    }
+  }
+
   // Only passes between two families count. A pass has to be up to date, as does all that its
   // feature needs, and has to be the pair's newest result.
   claim if succeeds {
@@ -155,7 +173,7 @@ pub fn review(dossier: Dossier) -> Report fails Problem {
     promises.can_be_run(dossier, result.families, result.plan.pairings)
   }
 
-  // If those tests pass, every gap that the listed implementations can close is closed.
+  // If those tests pass, every gap that the active implementations can close is closed.
   claim if succeeds {
     promises.closes_gaps(dossier, result.families, result.features, result.plan)
   }
@@ -165,6 +183,23 @@ pub fn review(dossier: Dossier) -> Report fails Problem {
   claim if succeeds { (result.event is none) == (dossier.event is none) }
   claim if succeeds and dossier.event is some(event) and result.event is some(timetable) {
     promises.fits_event(dossier, result.families, event, timetable.rounds)
+  }
+
+  // Nobody is asked to test with a team that has given up, in a pairing or at the event.
+  claim if succeeds {
+    every pairing in result.plan.pairings {
+      every _, _ in pairing.features {
+        promises.are_active(dossier, pairing.sender, pairing.receiver)
+      }
+    }
+  }
+
+  claim if succeeds and result.event is some(timetable) {
+    every round in timetable.rounds {
+      every meeting in round.meetings {
+        every test in meeting.tests { promises.are_active(dossier, test.sender, test.receiver) }
+      }
+    }
   }
 
   // The forecast comes true: see `forecast_comes_true`, which follows from these two.

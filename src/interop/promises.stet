@@ -2,6 +2,7 @@
 // share no code with the review.
 
 import ./dossier { Dossier, Event, Quorum, Revision, Round, Test }
+import ./evidence { Discarded }
 import ./plans { Pairing, Plan, Shortfall }
 import ./readiness { Finding, Support }
 import ./timetables { BookedRound, Booking, Meeting }
@@ -63,6 +64,25 @@ pub spec fn names_are_listed(dossier: Dossier, test: Test) -> Bool {
     and any revision in dossier.revisions { revision.name == test.revision }
 }
 
+pub spec fn is_withdrawn(dossier: Dossier, name: Text) -> Bool {
+  dossier.implementations.has(name) and dossier.implementations[name].is_withdrawn
+}
+
+pub spec fn is_active(dossier: Dossier, name: Text) -> Bool {
+  dossier.implementations.has(name) and not dossier.implementations[name].is_withdrawn
+}
+
+pub spec fn are_active(dossier: Dossier, one: Text, other: Text) -> Bool {
+  is_active(dossier, one) and is_active(dossier, other)
+}
+
+// No withdrawn implementation is in a family, or gives one its name.
+pub spec fn omits_withdrawn(dossier: Dossier, families: Map<Text, Text>) -> Bool {
+  every name, family in families {
+    not is_withdrawn(dossier, name) and not is_withdrawn(dossier, family)
+  }
+}
+
 // Both have a family, and they aren't the same one.
 pub spec fn are_independent(families: Map<Text, Text>, one: Text, other: Text) -> Bool {
   families.has(one) and families.has(other) and families[one] != families[other]
@@ -96,23 +116,29 @@ pub spec fn descends_within(dossier: Dossier, name: Text, ancestor: Text, steps:
     }
 }
 
-// Every implementation has a family, which is also that of all that it descends from.
+// Every active implementation has a family, which is also that of all that it descends from, except
+// what's withdrawn.
 pub spec fn joins_ancestors(dossier: Dossier, families: Map<Text, Text>) -> Bool {
   opaque
   every name, _ in dossier.implementations {
     every ancestor: Text {
-      if descends_from(dossier, name, ancestor) { same_family(families, name, ancestor) }
+      if is_active(dossier, name) and descends_from(dossier, name, ancestor) {
+        is_withdrawn(dossier, ancestor) or same_family(families, name, ancestor)
+      }
     }
   }
 }
 
-// The spec's rule: implementations that share a code ancestor count as one.
+// The spec's rule: active implementations that share a code ancestor count as one, even if that
+// ancestor is withdrawn.
 pub spec fn counts_relatives_as_one(dossier: Dossier, families: Map<Text, Text>) -> Bool {
   opaque
   every one, _ in dossier.implementations {
     every other, _ in dossier.implementations {
       every ancestor: Text {
-        if descends_from(dossier, one, ancestor) and descends_from(dossier, other, ancestor) {
+        if are_active(dossier, one, other)
+            and descends_from(dossier, one, ancestor)
+            and descends_from(dossier, other, ancestor) {
           same_family(families, one, other)
         }
       }
@@ -193,15 +219,22 @@ pub spec fn is_superseded(dossier: Dossier, index: Int) -> Bool {
   }
 }
 
-// The test at this index is up to date, is between implementations of two families, and is their
-// newest result.
+// The test at this index is up to date, is between active implementations of two families, and is
+// their newest result.
 pub spec fn counts_at(dossier: Dossier, families: Map<Text, Text>, index: Int) -> Bool {
   test = dossier.tests.get(index) else return false
   names_are_listed(dossier, test)
+    and are_active(dossier, test.sender, test.receiver)
     and is_up_to_date(dossier, test)
     and not need_changed_after(dossier, place_of(dossier, test.revision), test.feature)
     and are_independent(families, test.sender, test.receiver)
     and not is_superseded(dossier, index)
+}
+
+// The test at this index is listed under its own number, as discarded for a withdrawal.
+pub spec fn is_listed_as_withdrawn(dossier: Dossier, discarded: [Discarded], index: Int) -> Bool {
+  test = dossier.tests.get(index) else return false
+  discarded.has(Discarded { number: index + 1, test, reason: :withdrawn })
 }
 
 // It's one of the chair's tests, and it counts.
@@ -330,7 +363,7 @@ pub spec fn leaves_ready(findings: Map<Text, Finding>, cut: [Text]) -> Bool {
     and every name, finding in findings { finding.is_ready or cut.has(name) }
 }
 
-// They're implementations of two families, and neither is asked to take a role that it lacks.
+// They're active implementations of two families, and neither is asked for a role that it lacks.
 pub spec fn can_test(
   dossier: Dossier,
   families: Map<Text, Text>,
@@ -338,8 +371,7 @@ pub spec fn can_test(
   sender: Text,
   receiver: Text,
 ) -> Bool {
-  dossier.implementations.has(sender)
-    and dossier.implementations.has(receiver)
+  are_active(dossier, sender, receiver)
     and not dossier.implementations[sender].cannot_send.has(feature)
     and not dossier.implementations[receiver].cannot_receive.has(feature)
     and are_independent(families, sender, receiver)

@@ -2,9 +2,11 @@
 
 part of ancestry
 
-// It's an implementation, or one descends from it.
+// It's an active implementation, or one descends from it.
 spec fn is_in_use(dossier: Dossier, name: Text) -> Bool {
-  any heir, _ in dossier.implementations { descends_from(dossier, heir, name) }
+  any heir, _ in dossier.implementations {
+    is_active(dossier, heir) and descends_from(dossier, heir, name)
+  }
 }
 
 spec fn inherits(dossier: Dossier, child: Text, parent: Text) -> Bool {
@@ -51,7 +53,7 @@ proof fn extend(dossier: Dossier, name: Text, child: Text, parent: Text) {
   }
 }
 
-// Marks that spread upward from the implementations reach just what's in use.
+// Marks that spread upward from the active implementations reach just what's in use.
 proof fn marks_those_in_use(
   dossier: Dossier,
   start: Levels,
@@ -60,7 +62,7 @@ proof fn marks_those_in_use(
   name: Text,
 ) {
   require lead_to_ancestors(dossier, links)
-  require every other: Text { start.is_marked(other) == dossier.implementations.has(other) }
+  require every other: Text { start.is_marked(other) == is_active(dossier, other) }
   require every other: Text { marks.of(other) >= start.of(other) }
   require every link in links { marks.of(link.from) <= marks.of(link.to) }
   require comes_from(start, links, name, marks.of(name))
@@ -75,7 +77,7 @@ proof fn marks_those_in_use(
   }
 
   prove every heir, _ in dossier.implementations {
-    if descends_from(dossier, heir, name) { marks.is_marked(name) }
+    if is_active(dossier, heir) and descends_from(dossier, heir, name) { marks.is_marked(name) }
   } by {
     prove every steps: Steps {
       if descends_within(dossier, heir, name, steps.count) { marks.of(heir) <= marks.of(name) }
@@ -94,7 +96,7 @@ proof fn in_use_within(
   steps: Int,
 ) {
   require every link in links { is_child(dossier, link.from, link.to) }
-  require every other: Text { start.is_marked(other) == dossier.implementations.has(other) }
+  require every other: Text { start.is_marked(other) == is_active(dossier, other) }
   require level > 0, comes_within(start, links, name, level, steps)
   claim is_in_use(dossier, name)
   decreases steps
@@ -138,11 +140,12 @@ proof fn rises_within(
   }
 }
 
-// An implementation ends at the same rank as all that it descends from, each of which is listed.
+// An active implementation ends at the same rank as all that it descends from, each of which is
+// listed.
 proof fn ranks_agree(dossier: Dossier, links: [Link], ranks: Levels, name: Text, ancestor: Text) {
   require promises.is_valid(dossier), has_all_kin(dossier, links)
   require every link in links { ranks.of(link.from) <= ranks.of(link.to) }
-  require dossier.implementations.has(name), descends_from(dossier, name, ancestor)
+  require is_active(dossier, name), descends_from(dossier, name, ancestor)
   claim ranks.of(name) == ranks.of(ancestor)
   claim dossier.implementations.has(ancestor) or dossier.codebases.has(ancestor)
 
@@ -166,7 +169,7 @@ proof fn agree_within(
 ) {
   require has_all_kin(dossier, links)
   require every link in links { ranks.of(link.from) <= ranks.of(link.to) }
-  require dossier.implementations.has(name), descends_within(dossier, name, ancestor, steps)
+  require is_active(dossier, name), descends_within(dossier, name, ancestor, steps)
   claim ranks.of(name) == ranks.of(ancestor)
   decreases steps
 
@@ -181,11 +184,13 @@ proof fn agree_within(
   }
 }
 
-// Every implementation that descends from this name is in this group.
+// Every active implementation that descends from this name is in this group.
 spec fn is_within(dossier: Dossier, grouping: Map<Text, Text>, name: Text, group: Text) -> Bool {
   opaque
   every heir, _ in dossier.implementations {
-    if descends_from(dossier, heir, name) { grouping.get(heir) == group }
+    if is_active(dossier, heir) and descends_from(dossier, heir, name) {
+      grouping.get(heir) == group
+    }
   }
 }
 
@@ -201,7 +206,7 @@ spec fn is_tied(dossier: Dossier, one: Text, other: Text) -> Bool {
   }
 }
 
-// If one descendant of a name is in a group, they all are.
+// If one active descendant of a name is in a group, they all are.
 proof fn heirs_agree(
   dossier: Dossier,
   grouping: Map<Text, Text>,
@@ -210,7 +215,7 @@ proof fn heirs_agree(
   group: Text,
 ) {
   require promises.counts_relatives_as_one(dossier, grouping)
-  require dossier.implementations.has(heir), descends_from(dossier, heir, name)
+  require is_active(dossier, heir), descends_from(dossier, heir, name)
   claim grouping.has(heir)
   claim is_within(dossier, grouping, name, group) == (grouping.get(heir) == group)
 }
@@ -223,6 +228,7 @@ proof fn parent_is_tied(dossier: Dossier, child: Text, parent: Text) {
     every group: Text {
       every heir, _ in dossier.implementations {
         if promises.counts_relatives_as_one(dossier, grouping)
+            and is_active(dossier, heir)
             and descends_from(dossier, heir, child) {
           is_within(dossier, grouping, child, group) == is_within(dossier, grouping, parent, group)
         }
@@ -290,8 +296,12 @@ proof fn tied_within(
 
 proof fn stay_apart(dossier: Dossier, family_of: Map<Text, Text>) {
   require every name, _ in dossier.implementations {
-    family_of.has(name) and is_tied(dossier, family_of[name], name)
+    if is_active(dossier, name) {
+      family_of.has(name) and is_tied(dossier, family_of[name], name)
+    }
   }
+
+  require promises.omits_withdrawn(dossier, family_of)
 
   claim promises.joins_only_relatives(dossier, family_of)
 

@@ -17,7 +17,7 @@ spec fn is_paired(candidates: [Candidate], sender: Party, receivers: [Party]) ->
 }
 
 spec fn Party.is_listed(self, dossier: Dossier, family_of: Map<Text, Text>) -> Bool {
-  dossier.implementations.has(@name) and family_of.get(@name) == @family
+  is_active(dossier, @name) and family_of.get(@name) == @family
 }
 
 pub spec fn Candidate.is_valid(
