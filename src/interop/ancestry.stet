@@ -24,6 +24,7 @@ pub fn families(dossier: Dossier) -> Map<Text, Text> {
   ranks.spread(links)
   family_of = name_by_rank(names, ranks)
 
+  // A withdrawn ancestor has no family, so it's by its rank that its forks are tied together.
   prove every name, _ in dossier.implementations {
     every ancestor: Text {
       if is_active(dossier, name) and descends_from(dossier, name, ancestor) {

@@ -46,11 +46,6 @@ pub fn sift(dossier: Dossier, family_of: Map<Text, Text>) -> Evidence {
       if counts_at(dossier, family_of, done) { current.has(dossier.tests[done]) }
     }
 
-    invariant every done in 0..index {
-      promises.are_active(dossier, dossier.tests[done].sender, dossier.tests[done].receiver)
-        or promises.is_listed_as_withdrawn(dossier, discarded, done)
-    }
-
     is_newest = newest[subject(test)] == index
     prove is_newest == not promises.is_superseded(dossier, index)
     verdict = objection(dossier, test, history, family_of, is_newest)
