@@ -5,7 +5,8 @@
 - Should the forks of a withdrawn implementation still count as one? The ticket says that the review
   is as though it had never been listed, which would make two forks of it independent, and could
   make a draft ready because a team gave up. That breaks rule 1, so the rule wins: ancestry is still
-  traced through a withdrawn implementation, as through a codebase, though the report doesn't name it.
+  traced through a withdrawn implementation, as through a codebase, though the report doesn't name
+  it as an ancestor.
 
 ## Rules that must always hold
 

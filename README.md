@@ -21,7 +21,7 @@ The chair writes one JSON file. [examples/relay.json](examples/relay.json) is on
 | `draft` | The draft's name. |
 | `revisions` | A list, oldest first. Each has a `name`, and `changes`: the features that it altered or introduced. The last is reviewed. |
 | `features` | By name. Each may have `"optional": true`, and `needs`: the features that it depends on. |
-| `implementations` | By name. Each may have `ancestors`: the implementations or codebases that its code came from. `cannot_send` and `cannot_receive` list features that it shouldn't be asked to test in that role. |
+| `implementations` | By name. Each may have `ancestors`: the implementations or codebases that its code came from. `cannot_send` and `cannot_receive` list features that it shouldn't be asked to test in that role. `"withdrawn": true` [leaves it out](#a-withdrawn-implementation). |
 | `codebases` | By name. Shared code that isn't tested itself. Each may have `ancestors`. |
 | `tests` | A list, in the order run. Each has a `feature`, `sender`, `receiver`, `revision`, and an `outcome` of `passed` or `failed`. |
 | `criteria` | The defaults are below. |
@@ -51,6 +51,19 @@ The last four fields may be left out. An unknown field or name is refused.
 
 Planning looks at every pair of implementations, for each feature with a gap. That takes about
 100 MB of memory for 1,000 implementations, and 1.7 GB for 4,000.
+
+## A withdrawn implementation
+
+When a team gives up, give its implementation `"withdrawn": true`, or `is_withdrawn` in the library.
+The dossier may go on naming it, but the review is as though it had never been listed:
+
+- Each test that it sent or received is discarded as `withdrawn`, before any other reason, and
+  gives its partner neither credit nor a prospect. That's the only place where the report names it.
+- It's never proposed or booked, even in a round that has it present.
+- It's in no family, and doesn't join the teams that it borrowed from.
+
+There's one exception. Its forks still share its code, so ancestry is traced through it as through a
+codebase, and they still count as one. An implementation that isn't withdrawn is *active*.
 
 ## An interop event
 
@@ -125,11 +138,14 @@ outside them.
 - A dossier is refused exactly when it has no features or no revisions, uses a name that isn't
   listed as the right kind of thing, lists a revision or a round twice, or lists a name as both an
   implementation and a codebase.
-- Each implementation is in the same family as all that it descends from, so those that share an
-  ancestor count as one, however remote it is. Two implementations are only in one family if that
-  rule leaves no way to keep them apart.
-- A pass counts exactly when it's between two families, its feature hasn't changed since the
-  revision tested, and the pair has no newer result for it in that direction. With
+- Active implementations that share an ancestor count as one, however remote it is, and even if it's
+  withdrawn. Each is in the same family as all that it descends from, except what's withdrawn. Two
+  are only in one family if that rule leaves no way to keep them apart.
+- A test with a withdrawn implementation never supports a feature, and is listed under its own
+  number as discarded for that reason. A withdrawn implementation is never proposed or booked for a
+  test, is in no family, and gives none its name.
+- A pass counts exactly when it's between active implementations of two families, its feature hasn't
+  changed since the revision tested, and the pair has no newer result for it in that direction. With
   `needed_changes_outdate`, nothing that the feature needs may have changed either, however
   indirectly it's needed.
 - A family is credited with a role exactly when it took that role in a pass that counts, and only
@@ -147,7 +163,7 @@ outside them.
   it lacks.
 - The families that are credited already, with those in the proposed tests, meet each feature's
   quorum in each role, or else the plan reports how many are missing. It only reports that when no
-  test that could be run would add a family in that role.
+  test that active implementations could run would add a family in that role.
 - All of that holds with an event too, so a booking is never credited and never sways a verdict.
 - There's a timetable exactly when there's an event, and it has the event's rounds, in order. Nobody
   is booked twice in a round, or in a round that they miss. Each meeting is of two implementations
@@ -159,8 +175,11 @@ outside them.
 **Only tested,** against a plain model on random dossiers of up to five features and five
 implementations:
 
-- The families' names, the reason for each discarded test, each finding's `unready_needs`, and that
-  its `failures` has no others.
+- The families' names, the order of the discarded tests and their other reasons, each finding's
+  `unready_needs`, and that its `failures` has no others.
+- That no prospect depends on a withdrawn implementation, and that the report, but for its discarded
+  tests, is that of the dossier with the implementation purged. There, one that's named as an
+  ancestor stays as a codebase, which the comparison leaves out of `families`.
 - That a second review, after the cut is made or the proposed tests have passed, gives the verdict
   that the first one foretold.
 - That the proposed tests are the fewest, and then the likeliest, by a search of every set of tests.
@@ -175,8 +194,8 @@ implementations:
 **Only tested,** by examples: reading JSON, including that an unknown field is refused; which
 problem a refusal names; the printed report; and the exit codes. test/large.py runs 225,000 tests,
 100 implementations with 500 untested features, a quorum of 201 among 200 implementations,
-chains of 50,000 dependencies and ancestors, an event of 100 meetings, and a meeting of 100,000
-tests. Each takes about a second or less.
+chains of 50,000 dependencies and ancestors, an event of 100 meetings, a meeting of 100,000 tests,
+and 50,000 withdrawn implementations. Each takes about a second or less.
 
 **Checked at run time:** that each number in the criteria and an event's limit are at least 1, some
 lookups and some arithmetic. Only a bug could make the last two fail. That a review always ends, and
