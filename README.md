@@ -131,16 +131,17 @@ fn main() {
 The claims are at the top of `review` and `forecast_comes_true`, in
 [interop.stet](src/interop/interop.stet), and [promises.stet](src/interop/promises.stet) defines
 their terms. They start from a `Dossier` and end at a `Report`, so reading JSON and printing are
-outside them.
+outside them. They take the dossier at its word: nothing notices an ancestor or a change that was
+left out, or revisions that are listed in the wrong order.
 
 **Proved,** of every call of `review` that doesn't panic:
 
-- A dossier is refused exactly when it has no features or no revisions, uses a name that isn't
-  listed as the right kind of thing, lists a revision or a round twice, or lists a name as both an
-  implementation and a codebase.
+- Once read, a dossier is refused exactly when it has no features or no revisions, uses a name that
+  isn't listed as the right kind of thing, lists a revision or a round twice, or lists a name as
+  both an implementation and a codebase.
 - Active implementations that share an ancestor count as one, however remote it is, and even if it's
   withdrawn. Each is in the same family as all that it descends from, except what's withdrawn. Two
-  are only in one family if that rule leaves no way to keep them apart.
+  are only in one family if they share code, or are linked by a chain of active ones that do.
 - A test with a withdrawn implementation never supports a feature, and is listed under its own
   number as discarded for that reason. A withdrawn implementation is never proposed or booked for a
   test, is in no family, and gives none its name.
@@ -150,10 +151,10 @@ outside them.
   indirectly it's needed.
 - A family is credited with a role exactly when it took that role in a pass that counts, and only
   once for each feature.
-- A failure that meets the same conditions as a pass that counts is among its feature's `failures`.
+- A failure that would have counted, had it passed, is listed in its feature's `failures`.
 - A feature is held to the mandatory criteria exactly when it's mandatory or a mandatory feature
-  needs it, however indirectly. Any other is held to the optional criteria, and its finding states
-  the quorum that applied.
+  needs it, however indirectly. Any other is held to the optional criteria. The report states each
+  feature's *quorum*: how many families have to send it, and how many have to receive it.
 - A feature is ready exactly when it, and all that it needs, has enough senders and receivers. The
   draft is ready exactly when every feature is.
 - A cut never removes a mandatory feature, a ready one, or anything that a remaining feature needs.
@@ -161,25 +162,27 @@ outside them.
   draft exactly when some feature remains, and every one that does was found ready.
 - Each proposed test is between implementations of two families, and asks neither for a role that
   it lacks.
-- The families that are credited already, with those in the proposed tests, meet each feature's
-  quorum in each role, or else the plan reports how many are missing. It only reports that when no
-  test that active implementations could run would add a family in that role.
+- The proposed tests have enough new families to bring each feature up to its quorum, or else the
+  plan says how many would still be missing in each role. It only says that some would be when no
+  test that active implementations could run would add one.
 - All of that holds with an event too, so a booking is never credited and never sways a verdict.
 - There's a timetable exactly when there's an event, and it has the event's rounds, in order. Nobody
   is booked twice in a round, or in a round that they miss. Each meeting is of two implementations
   from different families, has from one test up to the limit, and asks neither for a role that it
   lacks. Which meetings are booked, or that any are, is only tested.
-- If a pass for each booked test is added to the end of `tests`, and nothing else changes, the next
-  review has the forecast's verdict and cut, and each feature lacks just what was forecast.
+- The forecast comes true if each booked test is added as a pass at the revision that the report
+  names, at the end of `tests` and in the timetable's order, and nothing else changes. The next
+  review then has the forecast's verdict and cut, and each feature lacks just what was forecast.
 
 **Only tested,** against a plain model on random dossiers of up to five features and five
 implementations:
 
-- The families' names, the order of the discarded tests and their other reasons, each finding's
-  `unready_needs`, and that its `failures` has no others.
-- That no prospect depends on a withdrawn implementation, and that the report, but for its discarded
-  tests, is that of the dossier with the implementation purged. There, one that's named as an
-  ancestor stays as a codebase, which the comparison leaves out of `families`.
+- That the revision that the report names, and that the forecast supposes, is the last one listed.
+- That the list of discarded tests has just those that don't count, in order and with the right
+  reasons. Of that list, only the entries for a withdrawn implementation's tests are proved.
+- The families' names, what each unready feature waits for, and that `failures` has nothing extra.
+- That no prospect depends on a withdrawn implementation. Apart from its discarded tests, the report
+  is the same as if the chair had deleted it and its tests, and kept it only as an unnamed ancestor.
 - That a second review, after the cut is made or the proposed tests have passed, gives the verdict
   that the first one foretold.
 - That the proposed tests are the fewest, and then the likeliest, by a search of every set of tests.
@@ -197,6 +200,7 @@ problem a refusal names; the printed report; and the exit codes. test/large.py r
 chains of 50,000 dependencies and ancestors, an event of 100 meetings, a meeting of 100,000 tests,
 and 50,000 withdrawn implementations. Each takes about a second or less.
 
-**Checked at run time:** that each number in the criteria and an event's limit are at least 1, some
-lookups and some arithmetic. Only a bug could make the last two fail. That a review always ends, and
+**Checked at run time:** that an event's limit and each number in the criteria are at least 1. A
+smaller one is refused in JSON, but panics if you build the `Dossier` in code. Some lookups and some
+arithmetic are checked too, and only a bug could make those fail. That a review always ends, and
 never panics, is only tested.
