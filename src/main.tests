@@ -256,3 +256,29 @@ test "a withdrawn implementation is only named in the discarded tests" with scen
       == 2
   })
 }
+
+// Both of f's passes are at 00, and 01 changed it.
+fn with_revisions(first: Str, second: Str) -> Text {
+  `{"draft": "d", "revisions": [`
+    + "{first}, {second}"
+    + `], "features": {"f": {}},`
+    + `"implementations": {"a": {}, "b": {}}, "tests": [`
+    + `{"feature": "f", "sender": "a", "receiver": "b", "revision": "00", "outcome": "passed"},`
+    + `{"feature": "f", "sender": "b", "receiver": "a", "revision": "00", "outcome": "passed"}]}`
+}
+
+test "revisions that are listed newest first are refused" with scenarios {
+  older = `{"name": "00"}`
+  newer = `{"name": "01", "changes": ["f"]}`
+  with_tool(() => {
+    expect run_command(each("-", "--json -"), input: with_revisions(newer, older))
+      == CommandResult {
+        exit_code: 2,
+        stderr: `interop: revision "01" is listed before "00", but the oldest has to be first`
+          + "\n",
+      }
+
+    printed = run_command("--json -", input: with_revisions(older, newer))
+    expect printed.exit_code == 1 and printed.stdout.count(`"reason": "outdated"`) == 2
+  })
+}

@@ -143,3 +143,26 @@ test "a misspelled name is refused in a withdrawn implementation too" {
   expect refusal(`["lib"]`, `["x"], "withdrawn": true`)
     == `implementation "ash" names an unknown ancestor, "x"`
 }
+
+// The message for a dossier that has these revisions.
+fn order_refusal(names: [Text]) -> Text {
+  revisions = names.map(name => Revision { name })
+  Dossier { ..Dossier.from_json(valid), revisions, tests: [] }.validate() catch e {
+    return e.text()
+  }
+
+  "accepted"
+}
+
+fn out_of_order(earlier: Str, later: Str) -> Text {
+  "revision \"{earlier}\" is listed before \"{later}\", but the oldest has to be first"
+}
+
+test "a revision can't follow one of the same name with a larger number, however long" {
+  expect order_refusal(["10", "9"]) == out_of_order("10", "9")
+  expect order_refusal(["draft-10", "interim", "draft-9"]) == out_of_order("draft-10", "draft-9")
+
+  larger = "1" + "0".repeat(30)
+  smaller = "9".repeat(30)
+  expect order_refusal([larger, smaller]) == out_of_order(larger, smaller)
+}

@@ -133,3 +133,17 @@ test "withdrawing a parent doesn't let its forks make a draft ready" {
   report = review(draft)
   expect not report.is_ready and reasons(report) == [(1, :same_family), (2, :same_family)]
 }
+
+test "the last revision is reviewed if its number is no smaller, or the names differ otherwise" {
+  (first, last) = each(
+    (Text("9"), Text("10")),
+    ("smith-03", "ietf-00"),
+    ("beta", "alpha"),
+    ("1", "01"),
+    ("01", "1"),
+    ("9".repeat(30), "1" + "0".repeat(30)),
+  )
+
+  revisions = [first, last].map(name => Revision { name })
+  expect review(Dossier { ..sample(), revisions }).revision == last
+}
