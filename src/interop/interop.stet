@@ -70,7 +70,7 @@ pub Report is Json
 
 // Reviews the dossier's last revision.
 pub fn review(dossier: Dossier) -> Report fails Problem {
-  // A misspelled name is refused, and a dossier with no such fault never is.
+  // A misspelled name or a revision out of order is refused. A dossier with no such fault never is.
   claim succeeds == promises.is_valid(dossier)
 
   // Relatives count as one, and independent teams are never taken for relatives.
@@ -153,6 +153,13 @@ pub fn review(dossier: Dossier) -> Report fails Problem {
   claim if succeeds {
     every _, finding in result.features {
       every pass in finding.support.passes { not promises.has_failed_since(dossier, pass) }
+    }
+  }
+
+  // Nor on a pass from before a change, going by the revisions' numbers and not by their places.
+  claim if succeeds {
+    every _, finding in result.features {
+      every pass in finding.support.passes { not promises.is_outdated_by_number(dossier, pass) }
     }
   }
 

@@ -7,11 +7,13 @@ import ./plans { Pairing, Plan, Shortfall }
 import ./readiness { Finding, Support }
 import ./timetables { BookedRound, Booking, Meeting }
 
-// There's something to review, and each name refers to exactly one thing of the right kind.
+// There's something to review, each name refers to exactly one thing of the right kind, and the
+// revisions' numbers don't contradict their order.
 pub spec fn is_valid(dossier: Dossier) -> Bool {
   dossier.revisions.size > 0
     and dossier.features.size > 0
     and revisions_are_valid(dossier, dossier.revisions)
+    and are_in_order(dossier.revisions)
     and (every _, feature in dossier.features { are_features(dossier, feature.needs) })
     and implementations_are_valid(dossier)
     and codebases_are_valid(dossier)
@@ -25,6 +27,32 @@ pub spec fn revisions_are_valid(dossier: Dossier, revisions: [Revision]) -> Bool
       and every earlier in 0..at { revisions[earlier].name != revision.name }
   }
 }
+
+pub spec fn are_in_order(revisions: [Revision]) -> Bool {
+  opaque
+  every at, revision in revisions {
+    every earlier in 0..at {
+      not is_numbered_above(revisions[earlier].name, revision.name)
+    }
+  }
+}
+
+// The names differ only in the number that they end with, and the first has the larger one.
+pub spec fn is_numbered_above(one: Text, other: Text) -> Bool {
+  opaque
+  digits_of(one).size > 0
+    and digits_of(other).size > 0
+    and stem_of(one) == stem_of(other)
+    and value_of_digits(digits_of(one), 10) > value_of_digits(digits_of(other), 10)
+}
+
+// All of a name up to the digits that it ends with.
+pub spec fn stem_of(name: Text) -> [u8] {
+  last = name.bytes.find_last_where(byte => not '0' <= byte <= '9') else return []
+  name.bytes[..last + 1]
+}
+
+pub spec fn digits_of(name: Text) -> [u8] { name.bytes[stem_of(name).size..] }
 
 pub spec fn implementations_are_valid(dossier: Dossier) -> Bool {
   every _, implementation in dossier.implementations {
@@ -252,6 +280,13 @@ pub spec fn has_failed_since(dossier: Dossier, pass: Test) -> Bool {
   any test in dossier.tests {
     test == Test { ..pass, outcome: :failed, revision: test.revision }
       and place_of(dossier, test.revision) > place_of(dossier, pass.revision)
+  }
+}
+
+// A revision that's numbered above the one tested changed the feature, wherever it's listed.
+pub spec fn is_outdated_by_number(dossier: Dossier, test: Test) -> Bool {
+  any revision in dossier.revisions {
+    is_numbered_above(revision.name, test.revision) and revision.changes.has(test.feature)
   }
 }
 
