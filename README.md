@@ -35,6 +35,11 @@ The chair writes one JSON file. [examples/relay.json](examples/relay.json) is on
 
 The last four fields may be left out. An unknown field or name is refused.
 
+Where two revisions' names differ only in the number that they end with, the smaller has to be
+listed first, so `draft-10` before `draft-9` is refused. The number is all the trailing digits, 0 to
+9, and equal numbers may come in either order. **Other names are taken at their word:** nothing
+notices `beta` before `alpha`, `ietf-00` before `smith-03`, or `2.0` before `1.0`.
+
 ## How it decides
 
 - Implementations that share an ancestor are one *family*, named after its first listed member.
@@ -132,13 +137,14 @@ The claims are at the top of `review` and `forecast_comes_true`, in
 [interop.stet](src/interop/interop.stet), and [promises.stet](src/interop/promises.stet) defines
 their terms. They start from a `Dossier` and end at a `Report`, so reading JSON and printing are
 outside them. They take the dossier at its word: nothing notices an ancestor or a change that was
-left out, or revisions that are listed in the wrong order.
+left out, or revisions in the wrong order whose names don't show it.
 
 **Proved,** of every call of `review` that doesn't panic:
 
 - Once read, a dossier is refused exactly when it has no features or no revisions, uses a name that
-  isn't listed as the right kind of thing, lists a revision or a round twice, or lists a name as
-  both an implementation and a codebase.
+  isn't listed as the right kind of thing, lists a revision or a round twice, lists a name as both
+  an implementation and a codebase, or lists a revision before one whose name differs only by ending
+  with a smaller number, however long the numbers are.
 - Active implementations that share an ancestor count as one, however remote it is, and even if it's
   withdrawn. Each is in the same family as all that it descends from, except what's withdrawn. Two
   are only in one family if they share code, or are linked by a chain of active ones that do.
@@ -198,7 +204,7 @@ implementations:
 problem a refusal names; the printed report; and the exit codes. test/large.py runs 225,000 tests,
 100 implementations with 500 untested features, a quorum of 201 among 200 implementations,
 chains of 50,000 dependencies and ancestors, an event of 100 meetings, a meeting of 100,000 tests,
-and 50,000 withdrawn implementations. Each takes about a second or less.
+50,000 withdrawn implementations and 200,000 revisions. Each takes about a second or less.
 
 **Checked at run time:** that an event's limit and each number in the criteria are at least 1. A
 smaller one is refused in JSON, but panics if you build the `Dossier` in code. Some lookups and some

@@ -7,11 +7,20 @@ import time
 
 
 def review(
-    title, features, implementations, tests, codebases=None, changes=(), criteria=None, event=None
+    title,
+    features,
+    implementations,
+    tests,
+    codebases=None,
+    changes=(),
+    criteria=None,
+    event=None,
+    earlier=(),
 ):
     dossier = {
         "draft": title,
-        "revisions": [{"name": "00"}, {"name": "01", "changes": list(changes)}],
+        "revisions": [{"name": name} for name in [*earlier, "00"]]
+        + [{"name": "01", "changes": list(changes)}],
         "features": features,
         "implementations": implementations,
         "codebases": codebases or {},
@@ -131,6 +140,14 @@ def many_withdrawn():
     assert not report["is_ready"] and report["event"]["forecast"]["is_ready"]
 
 
+def many_revisions():
+    numbered = [f"draft-{n}" for n in range(200_000)]
+    huge = ["draft-" + "9" * 1_000_000, "draft-1" + "0" * 1_000_000]
+    tests = [passed("f", "a", "b"), passed("f", "b", "a")]
+    report = review("many revisions", {"f": {}}, {"a": {}, "b": {}}, tests, earlier=numbered + huge)
+    assert report["is_ready"]
+
+
 many_tests()
 many_gaps()
 large_quorum()
@@ -138,3 +155,4 @@ long_chains()
 large_event()
 long_meeting()
 many_withdrawn()
+many_revisions()

@@ -1,6 +1,7 @@
-// What the chair supplies, and the check that its names all refer to something.
+// What the chair supplies, and the check that it can be reviewed.
 
 import json { Json }
+import ./numbering
 import ./promises
 
 pub data Dossier {
@@ -64,6 +65,7 @@ pub type Problem =
   | no_revisions
   | no_features
   | repeated_revision(Text)
+  | revisions_out_of_order(listed_first: Text, listed_later: Text)
   | repeated_round(Text)
   | implementation_and_codebase(Text)
   | unknown(kind: Kind, name: Text, place: Text)
@@ -77,6 +79,9 @@ pub Problem is Shown {
       :no_revisions => "the draft has no revisions"
       :no_features => "the draft has no features"
       :repeated_revision(name) => "revision {json.quote(name)} is listed twice"
+      :revisions_out_of_order(first, later) =>
+        "revision {json.quote(first)} is listed before {json.quote(later)},"
+          + " but the oldest has to be first"
       :repeated_round(name) => "round {json.quote(name)} is listed twice"
       :implementation_and_codebase(name) =>
         "{json.quote(name)} is both an implementation and a codebase"
@@ -115,6 +120,7 @@ pub fn Dossier.validate(self) fails Problem {
   @check_codebases()
   @check_tests(revisions)
   if @event is some(event) { @check_rounds(event.rounds) }
+  numbering.check_order(@revisions)
 }
 
 // Returns their names.

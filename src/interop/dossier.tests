@@ -166,3 +166,28 @@ test "a revision can't follow one of the same name with a larger number, however
   smaller = "9".repeat(30)
   expect order_refusal([larger, smaller]) == out_of_order(larger, smaller)
 }
+
+test "a name with no number, or with other digits than 0 to 9, is taken at its word" {
+  (first, last) = each(("v2", "v"), ("v", "v0"), ("2a", "1a"), ("2.0", "1.0"), ("v٢", "v١"))
+  expect order_refusal([first, last]) == "accepted"
+}
+
+type Stem = bare | draft | dotted
+data NumberedName { stem: Stem, zeros: Bool, number: u8 }
+
+fn NumberedName.spelled(self) -> Text {
+  ["", "é-", "1."][Int(@stem)] + @number.zero_pad(if @zeros { 4 } else { 1 })
+}
+
+test "a refusal names two revisions that are out of order" (drawn: List<NumberedName>) {
+  listed = Set.of(drawn).keys()
+  var messages = List<Text>()
+  for at, later in listed {
+    for first in listed[..at].filter(it => it.stem == later.stem and it.number > later.number) {
+      messages.push(out_of_order(first.spelled(), later.spelled()))
+    }
+  }
+
+  message = order_refusal(["start"] + listed.map(name => name.spelled()))
+  expect if messages.is_empty() { message == "accepted" } else { messages.has(message) }
+}

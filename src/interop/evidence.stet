@@ -83,7 +83,7 @@ fn objection(
   none
 }
 
-// Revisions are compared by their positions in the dossier, and never by their names.
+// Revisions are compared by their positions in the dossier, which their numbers can't contradict.
 type History {
   positions: Map<Text, Int>,
   own_change: Levels,     // The last revision that changed each feature.

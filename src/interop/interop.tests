@@ -78,6 +78,11 @@ test "an optional feature has its own criteria, unless a mandatory one needs it"
 
 expect review(Dossier { ..sample(), tests: [pass("a", "z")] }) fails :unknown(:implementation, _, _)
 
+expect review(Dossier {
+  ..sample(),
+  revisions: sample().revisions.reversed(),
+}) fails :revisions_out_of_order("02", "01")
+
 fn reasons(report: Report) -> List<(Int, Reason)> {
   report.discarded.map(discarded => (discarded.number, discarded.reason))
 }

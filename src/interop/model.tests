@@ -25,7 +25,9 @@ fn random_dossier(seed: u64) -> Dossier {
   features = List.filled_by(1 + rng.below(5), n => "f{n}")
   teams = List.filled_by(1 + rng.below(5), n => "i{n}")
   bases = List.filled_by(rng.below(3), n => "c{n}")
-  revisions = List.filled_by(1 + rng.below(3), n => "{10 - n}")
+
+  // These sort newest first, as text or by number, but are taken at their word.
+  revisions = List.filled_by(1 + rng.below(3), n => "{9 - n}.{9 - n}")
 
   Dossier {
     draft: "random",
