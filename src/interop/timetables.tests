@@ -1,6 +1,6 @@
 import ./dossier { Codebase, Implementation, Quorum, Round }
 import ./interop { Cut, Forecast, Shortfall, Timetable, review }
-import ./samples { failure, pass, with_event, with_withdrawn }
+import ./samples { both_ways, failure, pass, with_event, with_withdrawn }
 
 fn timetable(draft: Dossier) -> Timetable { review(draft).event else panic("it has an event") }
 
@@ -144,4 +144,44 @@ test "a withdrawn implementation isn't booked, even if it's present" {
 
   expect booked(draft) == ["", "f a>b, f b>a"]
   expect timetable(draft).forecast == ready()
+}
+
+// f is mandatory and ready, and the others are optional and untested.
+fn with_options(options: [Text], teams: [Text], limit: Int) -> Dossier {
+  var draft = Dossier { ..with_event([Text("f")] + options, teams, limit), tests: both_ways("f") }
+  for name in options { draft.features[name].is_optional = true }
+  draft
+}
+
+fn with_x_out_of_reach(limit: Int) -> Dossier {
+  var draft = with_options(["x", "y"], ["a", "b"], limit)
+  draft.implementations["b"].cannot_send = ["x"]
+  draft
+}
+
+test "a feature that's out of reach only gets a meeting's spare time" {
+  expect booked(with_x_out_of_reach(limit: 2)) == ["y a>b, y b>a"]
+  expect timetable(with_x_out_of_reach(limit: 2)).forecast
+    == unready([("x", 2)], cut: ["x"], leaves_ready: true)
+
+  expect booked(with_x_out_of_reach(limit: 3)) == ["y a>b, y b>a, x a>b"]
+  expect timetable(with_x_out_of_reach(limit: 3)).forecast
+    == unready([("x", 1)], cut: ["x"], leaves_ready: true)
+}
+
+test "an essential feature comes first, even if it's out of reach" {
+  var draft = with_x_out_of_reach(limit: 2)
+  draft.features["x"].is_optional = false
+  expect booked(draft) == ["x a>b, y a>b"]
+}
+
+test "a feature is out of reach if one that it needs is, so another pair meets" {
+  var draft = with_options(["g", "x", "y"], ["a", "b", "c"], limit: 2)
+  draft.features["g"].needs = ["x"]
+  draft.implementations["a"] = Implementation { cannot_send: ["x", "y"], cannot_receive: ["y"] }
+  draft.implementations["b"] = Implementation { cannot_send: ["x"] }
+  draft.implementations["c"] = Implementation { cannot_send: ["g"], cannot_receive: ["g"] }
+  expect booked(draft) == ["y b>c, y c>b"]
+  expect timetable(draft).forecast
+    == unready([("g", 2), ("x", 2)], cut: ["g", "x"], leaves_ready: true)
 }
