@@ -192,6 +192,14 @@ pub fn review(dossier: Dossier) -> Report fails Problem {
     promises.fits_event(dossier, result.families, event, timetable.rounds)
   }
 
+  // A meeting only spends time on a feature when it can do no more for those of a higher rank.
+  claim if succeeds and result.event is some(timetable) {
+    booked = promises.bookings(timetable.rounds)
+    promises.respects_ranks(
+      dossier, result.families, result.features, result.plan.shortfalls, booked,
+    )
+  }
+
   // Nobody is asked to test with a team that has given up, in a pairing or at the event.
   claim if succeeds {
     every pairing in result.plan.pairings {

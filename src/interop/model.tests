@@ -475,8 +475,31 @@ fn worth(report: Report, booked: [Booking], test: Booking) -> Int {
     )
 }
 
-// A pair's meeting, and its worth on essential features and in all.
-data Agenda { tests: List<Booking> = [], essential_worth: Int = 0, total_worth: Int = 0 }
+// Whether a feature would have its quorum if every test that anybody could run passed.
+fn can_be_closed(draft: Dossier, report: Report, feature: Text) -> Bool {
+  finding = report.features[feature]
+  var senders = copy finding.support.senders, receivers = copy finding.support.receivers
+  for sender in active_teams(draft) {
+    for receiver in active_teams(draft) {
+      if could_run(draft, feature, sender, receiver)
+          and report.families[sender] != report.families[receiver] {
+        senders.add(report.families[sender])
+        receivers.add(report.families[receiver])
+      }
+    }
+  }
+
+  senders.size >= finding.quorum.senders and receivers.size >= finding.quorum.receivers
+}
+
+// 0 if it's essential, or else 1 if it's within reach, and 2 if it isn't.
+fn rank(draft: Dossier, report: Report, feature: Text) -> Int {
+  if is_essential(draft, feature) { return 0 }
+  if with_needs(draft, feature).all(name => can_be_closed(draft, report, name)) { 1 } else { 2 }
+}
+
+// A pair's meeting, and its worth on the features of each rank.
+data Agenda { tests: List<Booking> = [], worths: [Int; 3] = [0, 0, 0] }
 
 fn agenda_for(draft: Dossier, report: Report, booked: [Booking], one: Text, other: Text) -> Agenda {
   var possible = List<Booking>()
@@ -495,13 +518,14 @@ fn agenda_for(draft: Dossier, report: Report, booked: [Booking], one: Text, othe
     }
   }
 
+  ranks = Map.of(draft.features.keys(), feature => (feature, rank(draft, report, feature)))
   var meeting = Agenda {}
   while meeting.tests.size < (draft.event?.tests_per_meeting else panic("it has an event")) {
     so_far = booked + meeting.tests
     useful = possible.filter(test => worth(report, so_far, test) > 0)
     best = useful.min_by(
       test => (
-        not is_essential(draft, test.feature),
+        ranks[test.feature],
         -worth(report, so_far, test),
         distance(test.prospect),
         place(draft.features.keys(), test.feature),
@@ -509,8 +533,7 @@ fn agenda_for(draft: Dossier, report: Report, booked: [Booking], one: Text, othe
       )
     ) else break
 
-    if is_essential(draft, best.feature) { meeting.essential_worth += worth(report, so_far, best) }
-    meeting.total_worth += worth(report, so_far, best)
+    meeting.worths[ranks[best.feature]] += worth(report, so_far, best)
     meeting.tests.push(best)
   }
 
@@ -529,7 +552,7 @@ fn best_meeting(draft: Dossier, report: Report, booked: [Booking], free: [Text])
   meetings.retain(meeting => not meeting.tests.is_empty())
   best = try meetings.min_by(
     meeting => (
-      (-meeting.essential_worth, -meeting.total_worth),
+      (-meeting.worths[0], -meeting.worths[1], -meeting.worths.sum()),
       meeting.tests.count(test => test.prospect == :failed_before),
       meeting.tests.sum(test => distance(test.prospect)),
       members(meeting.tests).map(name => place(teams, name)).sorted(),
@@ -633,6 +656,39 @@ test "so do these fixed events, which include each kind of booking and forecast"
 
   for kind in Prospect.all {
     expect meetings.count(meeting => meeting.tests.any(test => test.prospect == kind)) >= 10
+  }
+}
+
+// The events above seldom make a pair choose between optional features. In these, most features are
+// optional, and many are out of reach because so many teams lack a role.
+fn with_lost_causes(seed: u64) -> Dossier {
+  var draft = with_random_event(seed), rng = random.new(seed +% 2_000_000)
+  features = draft.features.keys()
+  for name in features { draft.features[name].is_optional = rng.below(8) > 0 }
+  for name in draft.implementations.keys() {
+    draft.implementations[name].cannot_send += some_of(edit rng, features, 3)
+  }
+
+  draft
+}
+
+test "a timetable agrees with the model when features are out of reach" (seed: u64) {
+  _ = check_event(with_lost_causes(seed))
+}
+
+test "so do these fixed events, whose meetings mix each two ranks" {
+  set_time_limit(120s)
+  var mixes = List<List<Int>>()
+  for seed in 0..500 {
+    draft = with_lost_causes(u64(seed))
+    report = review(draft)
+    for meeting in check_event(draft).rounds.flat_map(round => round.meetings) {
+      mixes.push(meeting.tests.map(test => rank(draft, report, test.feature)))
+    }
+  }
+
+  for (higher, lower) in [(0, 1), (0, 2), (1, 2)] {
+    expect mixes.count(ranks => ranks.has(higher) and ranks.has(lower)) >= 10
   }
 }
 
