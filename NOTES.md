@@ -25,6 +25,8 @@
 10. A test with a withdrawn implementation never supports a feature.
 11. Nobody is ever asked to test with a withdrawn implementation.
 12. A dossier whose numbered revisions are out of order never gets a verdict.
+13. A meeting never takes a test of the last rank while its pair could run one of a higher rank
+    that's worth something.
 
 ## Rules that the owner has settled
 

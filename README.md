@@ -100,14 +100,18 @@ and the rest of the report are as without the event.
   one to `tests_per_meeting` tests, in either direction. `cannot_send` and `cannot_receive` apply.
 - A test's *worth* is how many of its two roles give its feature a family that it still needs there,
   supposing that every test booked so far passes. A test worth 0 is never booked. Prospects are as
-  in the pairings, and an *essential* feature is one that's held to the mandatory criteria.
+  in the pairings.
+- A feature is *essential* if it's held to the mandatory criteria. It's *out of reach* if it, or
+  anything that it needs however indirectly, has a gap that these implementations can't close,
+  whoever attends. Essential features *rank* first, then others within reach, then others out of
+  reach, which still get spare time.
 - A pair's meeting takes their best test, again and again, until it's full or none is worth
-  anything. The best is decided by, in order: an essential feature, greater worth, the better
+  anything. The best is decided by, in order: the higher rank, greater worth, the better
   prospect, the feature listed first, the sender listed first.
 - The rounds are filled in order. Each books the best meeting of two who are still free, again and
-  again. The best is decided by, in order: most worth on essential features, most worth in all,
-  fewest tests that failed last time, best prospects in total, the pair whose earlier member is
-  listed first, then likewise its other member.
+  again. The best is decided by, in order: most worth on essential features, most worth on others
+  within reach, most worth in all, fewest tests that failed last time, best prospects in total, the
+  pair whose earlier member is listed first, then likewise its other member.
 
 That rule doesn't look ahead, so **a better timetable may exist.**
 
@@ -176,6 +180,8 @@ left out, or revisions in the wrong order whose names don't show it.
   is booked twice in a round, or in a round that they miss. Each meeting is of two implementations
   from different families, has from one test up to the limit, and asks neither for a role that it
   lacks. Which meetings are booked, or that any are, is only tested.
+- A meeting never takes a test while its pair could run one of a higher rank that's worth something.
+  There, the gaps that can't be closed are those that the report lists.
 - The forecast comes true if each booked test is added as a pass at the revision that the report
   names, at the end of `tests` and in the timetable's order, and nothing else changes. The next
   review then has the forecast's verdict and cut, and each feature lacks just what was forecast.

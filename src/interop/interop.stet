@@ -14,6 +14,7 @@ import ./dossier as input
 import ./evidence
 import ./forecasts
 import ./gaps
+import ./numbering
 import ./plans
 import ./promises
 import ./readiness
@@ -247,9 +248,11 @@ pub fn review(dossier: Dossier) -> Report fails Problem {
     prove sifted.current.has(finding.support.passes[0])
   }
 
+  proof numbering.agrees_with_places(dossier)
+  plan = plans.propose(dossier, families, features, sifted.newest)
   var timetable: Timetable? = none
   if dossier.event is some(event) {
-    rounds = timetables.draw_up(dossier, event, families, features, sifted.newest)
+    rounds = timetables.draw_up(dossier, event, families, features, plan.shortfalls, sifted.newest)
     prove forecasts.are_listed(dossier, rounds)
     forecast = Forecast.of(forecasts.with_passes(dossier, rounds))
     timetable = Timetable { rounds, forecast }
@@ -260,7 +263,7 @@ pub fn review(dossier: Dossier) -> Report fails Problem {
     revision: dossier.reviewed_revision(),
     is_ready: features.all((_, finding) => finding.is_ready),
     cut: cuts.propose(features),
-    plan: plans.propose(dossier, families, features, sifted.newest),
+    plan,
     features,
     families,
     discarded: sifted.discarded,

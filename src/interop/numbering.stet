@@ -2,7 +2,7 @@
 
 part proofs/numbering
 
-import ./dossier { Problem, Revision }
+import ./dossier { Dossier, Problem, Revision, Test }
 import ./promises { digits_of, is_numbered_above, stem_of }
 
 const digits = ascii_set("0123456789")

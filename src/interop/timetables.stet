@@ -1,10 +1,12 @@
 // Books the meetings of an interop event: the best one first, again and again, with no look ahead.
 
-part proofs/timetables
+part proofs/timetables, proofs/ranking
 
 import ./dossier { Count, Dossier, Event, Test }
-import ./gaps { Gap, Prospect, Worth }
-import ./promises
+import ./gaps { Gap, Prospect, RoleGap, Worth }
+import ./plans { Shortfall }
+import ./promises { Role }
+import ./ranks { Rank }
 import ./readiness { Finding }
 
 pub data BookedRound { name: Text, meetings: List<Meeting> }
@@ -16,7 +18,7 @@ pub data Meeting { tests: List<Booking> }
 pub data Booking { feature: Text, sender: Text, receiver: Text, prospect: Prospect }
 
 // A feature that had a gap before the event.
-data Need { feature: Text, is_essential: Bool }
+data Need { feature: Text, rank: Rank }
 
 data Attendee { name: Text, family: Text }
 
@@ -32,24 +34,28 @@ type Planner {
 type Prospects = Map<(Text, Text), List<Prospect?>>
 
 // A test that a pair could run. It's reversed if the one who's listed later sends.
-data Offer { need: Int, is_essential: Bool, is_reversed: Bool, worth: Worth, prospect: Prospect }
+data Offer { need: Int, rank: Rank, is_reversed: Bool, worth: Worth, prospect: Prospect }
 
 // The meeting that a pair would have, if it were booked next. `one` is listed before `other`.
 type Bid { one: Attendee, other: Attendee, offers: List<Offer> }
 
-// `newest` has each active pair's newest result for each feature, even if it was discarded.
+// `shortfalls` are the gaps that can't be closed. `newest` has each active pair's newest result for
+// each feature, even if it was discarded.
 pub fn draw_up(
   dossier: Dossier,
   event: Event,
   family_of: Map<Text, Text>,
   findings: Map<Text, Finding>,
+  shortfalls: [Shortfall],
   newest: [Test],
 ) -> List<BookedRound> {
   proved require promises.states_criteria(dossier, findings)
   claim promises.fits_event(dossier, family_of, event, result)
+  claim promises.respects_ranks(dossier, family_of, findings, shortfalls, promises.bookings(result))
 
+  rank_of = ranks.by_feature(dossier, findings, shortfalls)
   needs = findings.filter_map((feature, finding) => if Gap.of(finding).is_open() {
-    Need { feature, is_essential: finding.is_essential }
+    Need { feature, rank: rank_of[feature] }
   } else {
     none
   })
@@ -66,10 +72,23 @@ pub fn draw_up(
   // Each need's gap, supposing that every test booked so far passes.
   var remaining = planner.needs.map(need => Gap.of(findings[need.feature]))
   var rounds = List<BookedRound>()
+  spec start = remaining
+  prove planner.is_true_to(dossier, family_of, findings, shortfalls, start)
+  proof planner.starts(start)
   for at, round in event.rounds {
-    invariant rounds.size == at
+    invariant rounds.size == at and remaining.size == start.size
+    invariant planner.proceeds(start, promises.bookings(rounds), remaining)
 
+    spec before = remaining
     meetings = planner.fill(round.present, edit remaining)
+    proof planner.proceeds_on(
+      start,
+      promises.bookings(rounds),
+      before,
+      tests_of(meetings),
+      remaining,
+    )
+    proof one_more_round(rounds, BookedRound { name: round.name, meetings })
     prove every meeting in meetings {
       promises.can_be_held(dossier, family_of, event.tests_per_meeting, meeting)
     }
@@ -77,6 +96,15 @@ pub fn draw_up(
     rounds.push(BookedRound { name: round.name, meetings })
   }
 
+  proof planner.respects_ranks(
+    dossier,
+    family_of,
+    findings,
+    shortfalls,
+    start,
+    promises.bookings(rounds),
+    remaining,
+  )
   rounds
 }
 
@@ -88,9 +116,14 @@ fn prospects_among(
   newest: [Test],
 ) -> Prospects {
   claim are_runnable(result, needs, dossier, family_of)
+  claim every at, need in needs {
+    are_all_foreseen(result, names, at, need.feature, dossier, family_of)
+  }
 
   var found: Prospects = Map()
-  for sender in names {
+  for at, sender in names {
+    invariant has_rows(found, names[..at], names, needs.size)
+
     for receiver in names { found[(sender, receiver)] = List.filled(needs.size, none) }
   }
 
@@ -98,11 +131,28 @@ fn prospects_among(
   for at, need in needs {
     // The prover can find these invariants itself, but only after a long search.
     invariant are_runnable(found, needs, dossier, family_of)
+    invariant has_rows(found, names, names, needs.size)
+    invariant every done in 0..at {
+      are_all_foreseen(found, names, done, needs[done].feature, dossier, family_of)
+    }
 
     tried = results.get_or_insert(need.feature, [])
-    for candidate in gaps.candidates(dossier, family_of, need.feature, tried) {
+    candidates = gaps.candidates(dossier, family_of, need.feature, tried)
+    for index, candidate in candidates {
       // As above.
       invariant are_runnable(found, needs, dossier, family_of)
+      invariant has_rows(found, names, names, needs.size)
+      invariant every done in 0..at {
+        are_all_foreseen(found, names, done, needs[done].feature, dossier, family_of)
+      }
+
+      invariant every sender in names {
+        every receiver in names {
+          if gaps.has_pair(candidates[..index], sender, receiver) {
+            has_prospect(found, at, sender, receiver)
+          }
+        }
+      }
 
       proposal = candidate.proposal()
       if edit found.get((proposal.sender, proposal.receiver)) is some(prospects) {
@@ -116,19 +166,27 @@ fn prospects_among(
 
 // Books one round's meetings.
 fn Planner.fill(self, present: [Text], edit remaining: [Gap]) -> List<Meeting> {
+  proved require remaining.size == @needs.size
+  claim @proceeds(old remaining, tests_of(result), remaining)
   claim promises.books_nobody_twice(result)
   claim every meeting in result { @allows(meeting) and promises.is_attended(meeting, present) }
 
   names = Set.of(present)
   var free = @attendees.filter(attendee => names.has(attendee.name))
   var meetings = List<Meeting>()
+  proof @starts(remaining)
   while @best_bid(free, remaining) is some(bid) {
+    invariant @proceeds(old remaining, tests_of(meetings), remaining)
     invariant every attendee in free {
-      present.has(attendee.name)
-        and every meeting in meetings { not promises.is_in(meeting, attendee.name) }
+      @attendees.has(attendee)
+        and present.has(attendee.name)
+        and every held in meetings { not promises.is_in(held, attendee.name) }
     }
 
-    meetings.push(@book(bid, edit remaining))
+    spec before = remaining
+    meeting = @book(bid, edit remaining)
+    proof @proceeds_on(old remaining, tests_of(meetings), before, meeting.tests, remaining)
+    meetings.push(meeting)
     free =
       free.filter(attendee => attendee.name != bid.one.name and attendee.name != bid.other.name)
   }
@@ -139,13 +197,14 @@ fn Planner.fill(self, present: [Text], edit remaining: [Gap]) -> List<Meeting> {
 // Pairs are tried in the order listed, and the first of equals stays.
 fn Planner.best_bid(self, free: [Attendee], remaining: [Gap]) -> Bid? {
   claim if result is some(bid) { free.has(bid.one) and free.has(bid.other) and @is_fair(bid) }
+  claim if result is some(bid) { @is_ranked(remaining, bid.one, bid.other, bid.offers) }
 
   var best: Bid? = none
   for at, one in free {
     for other in free[at + 1..] {
       offers = @best_offers(one, other, remaining)
       if offers.is_empty() { continue }
-      if best is some(leader) and meeting_rank(leader.offers) <= meeting_rank(offers) { continue }
+      if best is some(leader) and meeting_order(leader.offers) <= meeting_order(offers) { continue }
       best = Bid { one, other, offers }
     }
   }
@@ -154,13 +213,18 @@ fn Planner.best_bid(self, free: [Attendee], remaining: [Gap]) -> Bid? {
 }
 
 // The least is the best.
-fn meeting_rank(offers: [Offer]) -> (Int, Int, Int, Int) {
+fn meeting_order(offers: [Offer]) -> (Int, Int, Int, Int, Int) {
   (
-    -offers.sum(offer => if offer.is_essential { offer.worth.count() } else { 0 }),
+    -worth_on(offers, :essential),
+    -worth_on(offers, :within_reach),
     -offers.sum(offer => offer.worth.count()),
     offers.count(offer => offer.prospect == :failed_before),
     offers.sum(offer => Int(offer.prospect)),
   )
+}
+
+fn worth_on(offers: [Offer], rank: Rank) -> Int {
+  offers.sum(offer => if offer.rank == rank { offer.worth.count() } else { 0 })
 }
 
 // The tests of a pair's meeting, best first. Taking a test only alters the worth of its reverse,
@@ -168,17 +232,21 @@ fn meeting_rank(offers: [Offer]) -> (Int, Int, Int, Int) {
 fn Planner.best_offers(self, one: Attendee, other: Attendee, remaining: [Gap]) -> List<Offer> {
   claim result.size <= @tests_per_meeting
   claim every offer in result { @can_run(offer, one, other) }
+  claim @is_ranked(remaining, one, other, result)
 
   forward = @prospects[(one.name, other.name)]
   backward = @prospects[(other.name, one.name)]
 
   var offers = List<Offer>()
   for at, gap in remaining {
+    invariant every offer in offers { @has_its_rank(offer) }
+    invariant every done in 0..at { @covers(remaining, done, one, other, offers) }
+
     if not gap.is_open() { continue }
 
     var first = @offer(at, false, forward[at], gap.worth(one.family, other.family))
     var second = @offer(at, true, backward[at], gap.worth(other.family, one.family))
-    if second is some(reversed) and (first is not some(plain) or reversed.rank() < plain.rank()) {
+    if second is some(reversed) and (first is not some(plain) or reversed.order() < plain.order()) {
       swap(edit first, edit second)
     }
 
@@ -190,7 +258,8 @@ fn Planner.best_offers(self, one: Attendee, other: Attendee, remaining: [Gap]) -
   }
 
   // The sort is stable, so ties go to the feature, and then the sender, that's listed first.
-  offers.sort_by(offer => offer.rank())
+  offers.sort_by(offer => offer.order())
+  proof @sorting_ranks(remaining, one, other, offers, min(offers.size, @tests_per_meeting))
   offers.truncate(@tests_per_meeting)
   offers
 }
@@ -198,34 +267,40 @@ fn Planner.best_offers(self, one: Attendee, other: Attendee, remaining: [Gap]) -
 // None if the test can't be run, or is worth nothing.
 fn Planner.offer(self, need: Int, is_reversed: Bool, prospect: Prospect?, worth: Worth) -> Offer? {
   if worth.count() == 0 { return none }
-  Offer {
-    need,
-    is_essential: @needs[need].is_essential,
-    is_reversed,
-    worth,
-    prospect: try prospect,
-  }
+  Offer { need, rank: @needs[need].rank, is_reversed, worth, prospect: try prospect }
 }
 
 // The least is the best.
-fn Offer.rank(self) -> (Bool, Int, Int) { (not @is_essential, -@worth.count(), Int(@prospect)) }
+fn Offer.order(self) -> (Int, Int, Int) { (Int(@rank), -@worth.count(), Int(@prospect)) }
 
 fn Planner.book(self, bid: Bid, edit remaining: [Gap]) -> Meeting {
-  proved require @is_fair(bid)
+  proved require @is_fair(bid), @is_ranked(remaining, bid.one, bid.other, bid.offers)
+  proved require @attendees.has(bid.one), @attendees.has(bid.other), remaining.size == @needs.size
+  claim @proceeds(old remaining, result.tests, remaining)
   claim @allows(result)
   claim every test in result.tests { is_between(test, bid.one.name, bid.other.name) }
 
   var tests = List<Booking>()
-  for offer in bid.offers {
+  proof @starts(remaining)
+  for at, offer in bid.offers {
+    invariant @proceeds(old remaining, tests, remaining)
+    invariant are_settled(old remaining, remaining, bid.one, bid.other, bid.offers[..at])
+
+    spec before = remaining
+    proof @is_spent_at(old remaining, before, bid.one, bid.other, bid.offers, at)
     sender = if offer.is_reversed { bid.other } else { bid.one }
     receiver = if offer.is_reversed { bid.one } else { bid.other }
     remaining[offer.need].fill(sender.family, receiver.family)
-    tests.push(Booking {
+    test = Booking {
       feature: @needs[offer.need].feature,
       sender: sender.name,
       receiver: receiver.name,
       prospect: offer.prospect,
-    })
+    }
+
+    proof @proceeds_once(before, test, remaining)
+    proof @proceeds_on(old remaining, tests, before, [test], remaining)
+    tests.push(test)
   }
 
   Meeting { tests }

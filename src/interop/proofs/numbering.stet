@@ -47,3 +47,11 @@ proof fn sort_by_value(one: [u8], other: [u8]) {
     }
   }
 }
+
+// A test that's up to date by the revisions' places is also up to date by their numbers.
+pub proof fn agrees_with_places(dossier: Dossier) {
+  require promises.are_in_order(dossier.revisions)
+  claim every test: Test {
+    if promises.is_up_to_date(dossier, test) { not promises.is_outdated_by_number(dossier, test) }
+  }
+}

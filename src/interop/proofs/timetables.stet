@@ -50,3 +50,29 @@ spec fn Planner.allows(self, meeting: Meeting) -> Bool {
     @foresees(test) and is_between(test, meeting.tests[0].sender, meeting.tests[0].receiver)
   }
 }
+
+// Each pair of these has a prospect for each test of the need that it can run.
+spec fn are_all_foreseen(
+  prospects: Prospects,
+  names: [Text],
+  need: Int,
+  feature: Text,
+  dossier: Dossier,
+  family_of: Map<Text, Text>,
+) -> Bool {
+  every sender in names {
+    every receiver in names {
+      if promises.can_test(dossier, family_of, feature, sender, receiver) {
+        has_prospect(prospects, need, sender, receiver)
+      }
+    }
+  }
+}
+
+spec fn has_rows(prospects: Prospects, senders: [Text], receivers: [Text], size: Int) -> Bool {
+  every sender in senders {
+    every receiver in receivers {
+      prospects.get((sender, receiver)) is some(row) and row.size == size
+    }
+  }
+}

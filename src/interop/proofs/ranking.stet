@@ -1,0 +1,485 @@
+// Why a timetable respects the ranks. A bid's offers are sorted by rank, and leave out no test
+// that's worth something. So when one is booked, those before it have spent the higher ranks.
+
+part of timetables
+
+// The sender and the receiver of an offer.
+spec fn parties(one: Attendee, other: Attendee, is_reversed: Bool) -> (Attendee, Attendee) {
+  if is_reversed { (other, one) } else { (one, other) }
+}
+
+// Booking this offer would leave the test of its need in this direction worth nothing.
+spec fn settles(offer: Offer, gap: Gap, one: Attendee, other: Attendee, is_reversed: Bool) -> Bool {
+  (sender, receiver) = parties(one, other, is_reversed)
+  worth = gap.worth(sender.family, receiver.family)
+  offer.is_reversed == is_reversed
+    or gap.worth_after(gap.worth(receiver.family, sender.family), worth).count() == 0
+}
+
+spec fn Planner.is_useful(
+  self,
+  gaps: [Gap],
+  need: Int,
+  sender: Attendee,
+  receiver: Attendee,
+) -> Bool {
+  0 <= need < gaps.size
+    and has_prospect(@prospects, need, sender.name, receiver.name)
+    and gaps[need].worth(sender.family, receiver.family).count() > 0
+}
+
+// These offers would leave the pair no useful test of the need.
+spec fn Planner.covers(
+  self,
+  gaps: [Gap],
+  need: Int,
+  one: Attendee,
+  other: Attendee,
+  offers: [Offer],
+) -> Bool {
+  (if @is_useful(gaps, need, one, other) {
+    any offer in offers {
+      offer.need == need and settles(offer, gaps[need], one, other, false)
+    }
+  })
+    and if @is_useful(gaps, need, other, one) {
+      any offer in offers {
+        offer.need == need and settles(offer, gaps[need], one, other, true)
+      }
+    }
+}
+
+spec fn Planner.has_its_rank(self, offer: Offer) -> Bool {
+  0 <= offer.need < @needs.size and offer.rank == @needs[offer.need].rank
+}
+
+// Each offer follows others that cover all the needs of a higher rank.
+spec fn Planner.is_ranked(
+  self,
+  gaps: [Gap],
+  one: Attendee,
+  other: Attendee,
+  offers: [Offer],
+) -> Bool {
+  opaque
+  every at, offer in offers {
+    @has_its_rank(offer) and every higher, need in @needs {
+      if Int(need.rank) < Int(offer.rank) { @covers(gaps, higher, one, other, offers[..at]) }
+    }
+  }
+}
+
+proof fn Planner.sorting_ranks(
+  self,
+  gaps: [Gap],
+  one: Attendee,
+  other: Attendee,
+  offers: [Offer],
+  count: Int,
+) {
+  require 0 <= count <= offers.size
+  require every offer in offers { @has_its_rank(offer) }
+  require every need in 0..gaps.size { @covers(gaps, need, one, other, offers) }
+  require every at, offer in offers {
+    every earlier in 0..at { Int(offers[earlier].rank) <= Int(offer.rank) }
+  }
+
+  claim @is_ranked(gaps, one, other, offers[..count])
+}
+
+// The pair has no useful test of a rank above this one.
+spec fn Planner.is_spent(self, gaps: [Gap], rank: Rank, one: Attendee, other: Attendee) -> Bool {
+  every higher, need in @needs {
+    if Int(need.rank) < Int(rank) {
+      not @is_useful(gaps, higher, one, other) and not @is_useful(gaps, higher, other, one)
+    }
+  }
+}
+
+spec fn Planner.is_due(self, gaps: [Gap], test: Booking) -> Bool {
+  opaque
+  any need in @needs {
+    any sender in @attendees {
+      any receiver in @attendees {
+        need.feature == test.feature
+          and sender.name == test.sender
+          and receiver.name == test.receiver
+          and @is_spent(gaps, need.rank, sender, receiver)
+      }
+    }
+  }
+}
+
+spec fn Planner.adds(self, tests: [Booking], feature: Text, role: Role, family: Text) -> Bool {
+  any test in tests {
+    test.feature == feature and any attendee in @attendees {
+      attendee.name == promises.taker(role, test.sender, test.receiver)
+        and attendee.family == family
+    }
+  }
+}
+
+// One family fewer is missing for each that's been added, and each was added by one of the tests.
+spec fn Planner.narrows(
+  self,
+  was: Gap,
+  tests: [Booking],
+  now: Gap,
+  feature: Text,
+  role: Role,
+) -> Bool {
+  before = was.in_role(role)
+  after = now.in_role(role)
+  after.missing + after.shown.size == before.missing + before.shown.size
+    and every family in after.shown {
+      before.shown.has(family) or @adds(tests, feature, role, family)
+    }
+}
+
+spec fn Planner.leads_to(self, was: [Gap], tests: [Booking], now: [Gap]) -> Bool {
+  opaque
+  was.size == @needs.size and now.size == @needs.size and every at, need in @needs {
+    @narrows(was[at], tests, now[at], need.feature, :sending)
+      and @narrows(was[at], tests, now[at], need.feature, :receiving)
+  }
+}
+
+spec fn Planner.is_due_after(self, was: [Gap], earlier: [Booking], test: Booking) -> Bool {
+  opaque
+  any then: List<Gap> { @leads_to(was, earlier, then) and @is_due(then, test) }
+}
+
+// The tests lead from one list of gaps to the other, and each was due when it was booked.
+spec fn Planner.proceeds(self, was: [Gap], tests: [Booking], now: [Gap]) -> Bool {
+  opaque
+  @leads_to(was, tests, now) and every at, test in tests { @is_due_after(was, tests[..at], test) }
+}
+
+proof fn Planner.starts(self, gaps: [Gap]) {
+  require gaps.size == @needs.size
+  claim @proceeds(gaps, [], gaps)
+}
+
+proof fn Planner.leads_on(
+  self,
+  was: [Gap],
+  first: [Booking],
+  between: [Gap],
+  second: [Booking],
+  now: [Gap],
+) {
+  require @leads_to(was, first, between), @leads_to(between, second, now)
+  claim @leads_to(was, first + second, now)
+}
+
+proof fn Planner.proceeds_on(
+  self,
+  was: [Gap],
+  first: [Booking],
+  between: [Gap],
+  second: [Booking],
+  now: [Gap],
+) {
+  require @proceeds(was, first, between), @proceeds(between, second, now)
+  claim @proceeds(was, first + second, now)
+
+  @leads_on(was, first, between, second, now)
+  prove every at, test in second { @is_due_after(was, first + second[..at], test) } by {
+    prove every then: List<Gap> {
+      if @leads_to(between, second[..at], then) { @leads_to(was, first + second[..at], then) }
+    } by {
+      @leads_on(was, first, between, second[..at], then)
+    }
+  }
+
+  both = first + second
+  prove every at, test in both { @is_due_after(was, both[..at], test) } by {
+    if at < first.size {
+      prove identical(both[..at], first[..at])
+    } else {
+      prove identical(both[..at], first + second[..at - first.size])
+    }
+  }
+}
+
+proof fn Planner.proceeds_once(self, was: [Gap], test: Booking, now: [Gap]) {
+  require @is_due(was, test), @leads_to(was, [test], now)
+  claim @proceeds(was, [test], now)
+
+  prove @leads_to(was, [], was)
+  prove @is_due_after(was, [], test)
+}
+
+// No more is wanted than before, and if as much is missing, then nothing has been added.
+spec fn is_no_wider(now: RoleGap, was: RoleGap) -> Bool {
+  now.missing <= was.missing
+    and (every family in was.shown { now.shown.has(family) })
+    and (now.missing < was.missing or every family in now.shown { was.shown.has(family) })
+}
+
+// What's left of the gaps once these offers of a bid are booked.
+spec fn are_settled(
+  was: [Gap],
+  now: [Gap],
+  one: Attendee,
+  other: Attendee,
+  offers: [Offer],
+) -> Bool {
+  opaque
+  now.size == was.size
+    and (every at, gap in now {
+      is_no_wider(gap.senders, was[at].senders) and is_no_wider(gap.receivers, was[at].receivers)
+    })
+    and every offer in offers {
+      0 <= offer.need < now.size
+        and (if settles(offer, was[offer.need], one, other, false) {
+          now[offer.need].worth(one.family, other.family).count() == 0
+        })
+        and if settles(offer, was[offer.need], one, other, true) {
+          now[offer.need].worth(other.family, one.family).count() == 0
+        }
+    }
+}
+
+proof fn Planner.is_spent_at(
+  self,
+  was: [Gap],
+  now: [Gap],
+  one: Attendee,
+  other: Attendee,
+  offers: [Offer],
+  at: Int,
+) {
+  require 0 <= at < offers.size, @is_ranked(was, one, other, offers)
+  require are_settled(was, now, one, other, offers[..at])
+  claim @has_its_rank(offers[at]) and @is_spent(now, offers[at].rank, one, other)
+}
+
+// The planner's needs, attendees and prospects are true to the dossier, and leave nothing out.
+spec fn Planner.is_true_to(
+  self,
+  dossier: Dossier,
+  family_of: Map<Text, Text>,
+  findings: Map<Text, Finding>,
+  shortfalls: [Shortfall],
+  start: [Gap],
+) -> Bool {
+  start.size == @needs.size
+    and (every attendee in @attendees { family_of.get(attendee.name) == attendee.family })
+    and (every name, finding in findings {
+      finding.support.meets(finding.quorum) or any need in @needs { need.feature == name }
+    })
+    and every at, need in @needs {
+      findings.has(need.feature)
+        and is_gap_of(start[at], findings[need.feature])
+        and Int(need.rank) == promises.rank_of(dossier, shortfalls, need.feature)
+        and every sender in @attendees {
+          every receiver in @attendees {
+            if promises.can_test(dossier, family_of, need.feature, sender.name, receiver.name) {
+              has_prospect(@prospects, at, sender.name, receiver.name)
+            }
+          }
+        }
+    }
+}
+
+spec fn is_gap_of(gap: Gap, finding: Finding) -> Bool {
+  identical(gap.senders.shown, finding.support.senders)
+    and identical(gap.receivers.shown, finding.support.receivers)
+    and gap.senders.missing + gap.senders.shown.size >= finding.quorum.senders
+    and gap.receivers.missing + gap.receivers.shown.size >= finding.quorum.receivers
+}
+
+proof fn no_use_beyond(
+  family_of: Map<Text, Text>,
+  booked: [Booking],
+  feature: Text,
+  finding: Finding,
+  role: Role,
+  family: Text,
+  reached: Set<Text>,
+) {
+  require reached.has(family)
+    or reached.size
+      >= if role == :sending { finding.quorum.senders } else { finding.quorum.receivers }
+  require every other in reached {
+    promises.shown_in(finding, role).has(other) or any test in booked {
+      test.feature == feature
+        and family_of.get(promises.taker(role, test.sender, test.receiver)) == other
+    }
+  }
+
+  claim promises.has_no_use_for(family_of, booked, feature, finding, role, family)
+}
+
+proof fn Planner.is_worthless(
+  self,
+  dossier: Dossier,
+  family_of: Map<Text, Text>,
+  findings: Map<Text, Finding>,
+  shortfalls: [Shortfall],
+  start: [Gap],
+  booked: [Booking],
+  then: [Gap],
+  name: Text,
+  sender: Attendee,
+  receiver: Attendee,
+) {
+  require @is_true_to(dossier, family_of, findings, shortfalls, start)
+  require @leads_to(start, booked, then), findings.has(name)
+  require @attendees.has(sender), @attendees.has(receiver)
+  require every at, need in @needs {
+    need.feature != name or not @is_useful(then, at, sender, receiver)
+  }
+
+  claim not promises.is_worth_running(
+    dossier,
+    family_of,
+    booked,
+    name,
+    findings[name],
+    sender.name,
+    receiver.name,
+  )
+
+  finding = findings[name]
+  if promises.can_test(dossier, family_of, name, sender.name, receiver.name) {
+    if @needs.find_where(need => need.feature == name) is some(at) {
+      prove then[at].worth(sender.family, receiver.family).count() == 0
+      prove @narrows(start[at], booked, then[at], name, :sending)
+      prove @narrows(start[at], booked, then[at], name, :receiving)
+      no_use_beyond(
+        family_of,
+        booked,
+        name,
+        finding,
+        :sending,
+        sender.family,
+        then[at].senders.shown,
+      )
+      no_use_beyond(
+        family_of,
+        booked,
+        name,
+        finding,
+        :receiving,
+        receiver.family,
+        then[at].receivers.shown,
+      )
+    } else {
+      no_use_beyond(
+        family_of, booked, name, finding, :sending, sender.family, finding.support.senders,
+      )
+      no_use_beyond(
+        family_of, booked, name, finding, :receiving, receiver.family, finding.support.receivers,
+      )
+    }
+  }
+}
+
+proof fn Planner.respects_ranks(
+  self,
+  dossier: Dossier,
+  family_of: Map<Text, Text>,
+  findings: Map<Text, Finding>,
+  shortfalls: [Shortfall],
+  start: [Gap],
+  booked: [Booking],
+  end: [Gap],
+) {
+  require @is_true_to(dossier, family_of, findings, shortfalls, start),
+    @proceeds(start, booked, end)
+  claim promises.respects_ranks(dossier, family_of, findings, shortfalls, booked)
+
+  prove every at, test in booked {
+    every name, finding in findings {
+      if promises.rank_of(dossier, shortfalls, name)
+          < promises.rank_of(dossier, shortfalls, test.feature) {
+        not promises.is_worth_running(
+          dossier,
+          family_of,
+          booked[..at],
+          name,
+          finding,
+          test.sender,
+          test.receiver,
+        )
+          and not promises.is_worth_running(
+            dossier,
+            family_of,
+            booked[..at],
+            name,
+            finding,
+            test.receiver,
+            test.sender,
+          )
+      }
+    }
+  } by {
+    prove @is_due_after(start, booked[..at], test)
+    prove every then: List<Gap> {
+      every need in @needs {
+        every one in @attendees {
+          every other in @attendees {
+            if @leads_to(start, booked[..at], then)
+                and need.feature == test.feature
+                and @is_spent(then, need.rank, one, other) {
+              not promises.is_worth_running(
+                dossier,
+                family_of,
+                booked[..at],
+                name,
+                finding,
+                one.name,
+                other.name,
+              )
+                and not promises.is_worth_running(
+                  dossier,
+                  family_of,
+                  booked[..at],
+                  name,
+                  finding,
+                  other.name,
+                  one.name,
+                )
+            }
+          }
+        }
+      }
+    } by {
+      @is_worthless(
+        dossier,
+        family_of,
+        findings,
+        shortfalls,
+        start,
+        booked[..at],
+        then,
+        name,
+        one,
+        other,
+      )
+      @is_worthless(
+        dossier,
+        family_of,
+        findings,
+        shortfalls,
+        start,
+        booked[..at],
+        then,
+        name,
+        other,
+        one,
+      )
+    }
+  }
+}
+
+spec fn tests_of(meetings: [Meeting]) -> [Booking] { meetings.flat_map(meeting => meeting.tests) }
+
+proof fn one_more_round(rounds: [BookedRound], round: BookedRound) {
+  claim identical(
+    promises.bookings(rounds + [round]),
+    promises.bookings(rounds) + tests_of(round.meetings),
+  )
+}
