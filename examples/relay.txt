@@ -1,12 +1,12 @@
 draft-example-relay, revision 02: unready
 
 Features
-  name         held to    senders         receivers         verdict
-  handshake    mandatory  2/2 ash, birch  2/2 birch, ash    ready
-  streams      mandatory  2/2 ash, cedar  2/2 cedar, birch  ready
-  resumption   optional   1/2 ash         1/2 birch         unready
-  early-data   optional   2/2 ash, birch  2/2 birch, ash    unready, waits for resumption
-  compression  optional   0/2             0/2               unready
+  name         held to    senders            receivers         verdict
+  handshake    mandatory  2/2 ash, birch     2/2 birch, ash    ready
+  streams      mandatory  2/2 ash-go, cedar  2/2 cedar, birch  ready
+  resumption   optional   1/2 ash            1/2 birch         unready
+  early-data   optional   2/2 ash, birch     2/2 birch, ash    unready, waits for resumption
+  compression  optional   0/2                0/2               unready
 
 Cutting these optional features together would make the draft ready
   resumption

@@ -143,3 +143,28 @@ test "a withdrawn implementation isn't counted with its relatives" {
 
   expect family_rows(interop.review(draft)) == [["a, b, lib"]]
 }
+
+// One mandatory feature, f, and the implementations a, a2, b, b2 and c. Those with a 2 are forks.
+fn with_forks(tests: [Test]) -> Dossier {
+  Dossier {
+    draft: "forks",
+    revisions: [Revision { name: "00" }, Revision { name: "01", changes: ["f"] }],
+    features: Map.of_pairs([("f", Feature {})]),
+    implementations: Map.of_pairs([
+      ("a", Implementation {}),
+      ("a2", Implementation { ancestors: ["a"] }),
+      ("b", Implementation {}),
+      ("b2", Implementation { ancestors: ["b"] }),
+      ("c", Implementation {}),
+    ]),
+    tests,
+  }
+}
+
+test "a family is shown by the member whose pass counts, though the library names the family" {
+  pairs = [("a", "b"), ("a2", "b"), ("b", "a"), ("b", "a2")]
+  passes = pairs.map(((sender, receiver)) => result("f", sender, receiver, :passed))
+  report = interop.review(with_forks(passes + [result("f", "a", "b", :failed)]))
+  expect report.features["f"].support.senders.keys() == ["a", "b"]
+  expect feature_rows(report)[1] == ["f", "mandatory", "2/2 a2, b", "2/2 b, a", "ready"]
+}
