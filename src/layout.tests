@@ -168,3 +168,39 @@ test "a family is shown by the member whose pass counts, though the library name
   expect report.features["f"].support.senders.keys() == ["a", "b"]
   expect feature_rows(report)[1] == ["f", "mandatory", "2/2 a2, b", "2/2 b, a", "ready"]
 }
+
+type Team = a | a2 | b | b2 | c
+data Run { sender: Team, receiver: Team, outcome: Outcome, is_outdated: Bool }
+
+fn Run.as_test(self) -> Test {
+  result("f", @sender.name, @receiver.name, @outcome, if @is_outdated { "00" } else { "01" })
+}
+
+// A role's cell, given who took it in each pass that counts. Relatives have the same initial.
+fn expected_cell(takers: [Text]) -> Text {
+  var shown = List<Text>()
+  for name in takers {
+    if not shown.any(earlier => earlier[0] == name[0]) { shown.push(name) }
+  }
+
+  "{shown.size}/2 {shown.join(", ")}".trim()
+}
+
+test "each family in a role is shown by its first member to take it in a pass that counts" (
+  runs: List<Run>,
+) {
+  var draft = with_forks(runs.map(run => run.as_test()))
+  draft.implementations["b"].is_withdrawn = each(false, true)
+  report = interop.review(draft)
+
+  var passes = List<Test>()
+  for index, test in draft.tests {
+    is_discarded = report.discarded.any(it => it.number == index + 1)
+    if test.outcome == :passed and not is_discarded { passes.push(test) }
+  }
+
+  line = text(report).lines()[4]
+  cells = line.split_text("  ").map(cell => Text(cell.trim())).filter(cell => not cell.is_empty())
+  expect cells[2] == expected_cell(passes.map(test => test.sender))
+  expect cells[3] == expected_cell(passes.map(test => test.receiver))
+}
