@@ -27,6 +27,8 @@
 12. A dossier whose numbered revisions are out of order never gets a verdict.
 13. A meeting never takes a test of the last rank while its pair could run one of a higher rank
     that's worth something.
+14. The text's senders and receivers only name implementations that took that role in a pass that
+    counts.
 
 ## Rules that the owner has settled
 

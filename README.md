@@ -43,6 +43,8 @@ notices `beta` before `alpha`, `ietf-00` before `smith-03`, or `2.0` before `1.0
 ## How it decides
 
 - Implementations that share an ancestor are one *family*, named after its first listed member.
+  In the text's senders and receivers, a family is shown by the implementation that took that role
+  in the family's first pass that counts. JSON and the library name the family.
 - A test is discarded if its feature changed in a later revision, if it's within one family, or if
   the same sender and receiver have a newer result. With `needed_changes_outdate`, it's also
   discarded if something that its feature needs changed in a later revision.
@@ -185,6 +187,10 @@ left out, or revisions in the wrong order whose names don't show it.
 - The forecast comes true if each booked test is added as a pass at the revision that the report
   names, at the end of `tests` and in the timetable's order, and nothing else changes. The next
   review then has the forecast's verdict and cut, and each feature lacks just what was forecast.
+
+**Proved,** of the function that picks the names for the text's senders and receivers: each took that
+role in one of the passes that it's given. That it's given those that count, picks each family's
+first, and has its names printed in the right columns is only tested, on random results.
 
 **Only tested,** against a plain model on random dossiers of up to five features and five
 implementations:

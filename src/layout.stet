@@ -40,11 +40,12 @@ fn section(title: Str, rows: [List<Text>]) -> Text {
 fn feature_rows(report: Report) -> List<List<Text>> {
   var rows: List<List<Text>> = [["name", "held to", "senders", "receivers", "verdict"]]
   for name, finding in report.features {
+    (senders, receivers) = credited(finding.support.passes, report.families)
     rows.push([
       name,
       if finding.is_essential { "mandatory" } else { "optional" },
-      role_cell(finding.support.senders, finding.quorum.senders),
-      role_cell(finding.support.receivers, finding.quorum.receivers),
+      role_cell(senders, finding.quorum.senders),
+      role_cell(receivers, finding.quorum.receivers),
       verdict_cell(finding),
     ])
   }
@@ -52,9 +53,29 @@ fn feature_rows(report: Report) -> List<List<Text>> {
   rows
 }
 
-fn role_cell(families: Set<Text>, quorum: Int) -> Text {
-  count = "{families.size}/{quorum}"
-  if families.is_empty() { count } else { "{count} {families.keys().join(", ")}" }
+// The first of each family to send, and the first to receive. The member that a family is named
+// after may never have taken the role.
+fn credited(passes: [Test], family_of: Map<Text, Text>) -> (List<Text>, List<Text>) {
+  claim every name in result.0 {
+    any pass in passes { pass.sender == name }
+  }
+
+  claim every name in result.1 {
+    any pass in passes { pass.receiver == name }
+  }
+
+  var senders = Map<Text, Text>(), receivers = Map<Text, Text>()
+  for pass in passes {
+    _ = senders.get_or_insert(family_of[pass.sender], pass.sender)
+    _ = receivers.get_or_insert(family_of[pass.receiver], pass.receiver)
+  }
+
+  (senders.values(), receivers.values())
+}
+
+fn role_cell(names: [Text], quorum: Int) -> Text {
+  count = "{names.size}/{quorum}"
+  if names.is_empty() { count } else { "{count} {names.join(", ")}" }
 }
 
 fn verdict_cell(finding: Finding) -> Text {
