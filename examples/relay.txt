@@ -15,8 +15,8 @@ Cutting these optional features together would make the draft ready
 
 Pairings to test next
   birch -> ash     resumption   passed on an older revision
-  ash -> cedar     compression  one has passed in its role with another partner
-  birch -> ash-go  compression  one has passed in its role with another partner
+  ash -> cedar     compression  one has passed in its role
+  birch -> ash-go  compression  one has passed in its role
 
 Counted as one implementation
   ash, ash-go, librelay

@@ -204,3 +204,16 @@ test "each family in a role is shown by its first member to take it in a pass th
   expect cells[2] == expected_cell(passes.map(test => test.sender))
   expect cells[3] == expected_cell(passes.map(test => test.receiver))
 }
+
+test "a pass against itself improves a prospect, and isn't said to have had a partner" {
+  var draft = with_forks([result("f", "a", "a", :passed), result("f", "b", "b", :passed)])
+  draft.implementations.retain((name, _) => name is "a" | "b")
+  report = interop.review(draft)
+  expect report.discarded.map(it => it.reason) == [:same_family, :same_family]
+  expect report.plan.pairings.map(it => it.features["f"].name)
+    == ["both_have_passed", "both_have_passed"]
+  expect pairing_rows(report) == [
+    ["a -> b", "f", "each has passed in its role"],
+    ["b -> a", "f", "each has passed in its role"],
+  ]
+}

@@ -133,8 +133,8 @@ test "a faulty event is refused, with a message that names the fault" with scena
 test "an event adds two sections before the pairings, and changes nothing else" with scenarios {
   added = """
     Timetable
-      am  1  birch -> ash-go  resumption   one has passed in its role with another partner
-      am  1  birch -> ash-go  compression  one has passed in its role with another partner
+      am  1  birch -> ash-go  resumption   one has passed in its role
+      am  1  birch -> ash-go  compression  one has passed in its role
       pm  1  ash -> birch     compression  failed last time, so it may need a fix first
 
     If every booked test passes
@@ -231,7 +231,7 @@ test "a withdrawn implementation is only named in the discarded tests" with scen
       birch -> ash     streams      neither has passed in its role
       birch -> ash     resumption   passed on an older revision
       ash -> birch     streams      neither has passed in its role
-      birch -> ash-go  compression  one has passed in its role with another partner
+      birch -> ash-go  compression  one has passed in its role
       ash-go -> birch  compression  neither has passed in its role
 
     Counted as one implementation
