@@ -217,3 +217,40 @@ test "a pass against itself improves a prospect, and isn't said to have had a pa
     ["b -> a", "f", "each has passed in its role"],
   ]
 }
+
+// All that may be said of a test's prospect, given the pairs' standing results.
+fn true_description(standing: [Run], sender: Str, receiver: Str) -> Str {
+  tried = standing.first_where(run => run.sender.name == sender and run.receiver.name == receiver)
+  if tried is some(run) {
+    if run.outcome == :failed { return "failed last time, so it may need a fix first" }
+    expect run.is_outdated
+    return "passed on an older revision"
+  }
+
+  passes = standing.filter(run => run.outcome == :passed)
+  has_sent = passes.any(run => run.sender.name == sender)
+  has_received = passes.any(run => run.receiver.name == receiver)
+  if has_sent and has_received { return "each has passed in its role" }
+  if has_sent or has_received {
+    "one has passed in its role"
+  } else {
+    "neither has passed in its role"
+  }
+}
+
+test "each printed prospect says just what the results show" (runs: List<Run>) {
+  // One result for each pair, so that none is superseded. A team may be paired with itself.
+  standing = Map.of(runs, run => ((run.sender, run.receiver), run)).values()
+  var draft = with_forks(standing.map(run => run.as_test()))
+  draft.criteria.mandatory = Quorum { senders: 3, receivers: 3 }
+  everyone = Round { name: "am", present: draft.implementations.keys() }
+  draft.event = Event { tests_per_meeting: 2, rounds: [everyone] }
+
+  for line in text(interop.review(draft)).lines() {
+    // These are the lines of the pairings and of the timetable.
+    (before, some(after)) = line.cut_text(" -> ") else continue
+    (receiver, some(description)) = after.cut_text("  f  ") else continue
+    sender = before.words().last() else panic("it has a sender")
+    expect description == true_description(standing, sender, receiver.trim())
+  }
+}
