@@ -50,8 +50,9 @@
 - In the pairings, fewer tests come before likelier ones. A pair that failed is proposed again only
   if that saves a test or narrows a gap, and is marked as having failed. After that, a feature's
   tests have the best prospects in total, where each prospect is one step worse than the one before.
-- Outdated results, and those within a family, still count toward a test's prospect. A pass that a
-  failure superseded doesn't, and nor does a test with a withdrawn implementation.
+- Outdated results, and those within a family or of an implementation with itself, still count
+  toward a test's prospect. A pass that a failure superseded doesn't, and nor does a test with a
+  withdrawn implementation.
 - The review is as though a withdrawn implementation had never been listed. The report only names it
   in its tests, which keep their numbers and are discarded as `withdrawn` before any other reason.
 

@@ -85,8 +85,8 @@ have the same name, and everyone present is a listed implementation. The order o
 repeats in it, don't matter. With that event, the relay example's report gains two sections:
 
     Timetable
-      am  1  birch -> ash-go  resumption   one has passed in its role with another partner
-      am  1  birch -> ash-go  compression  one has passed in its role with another partner
+      am  1  birch -> ash-go  resumption   one has passed in its role
+      am  1  birch -> ash-go  compression  one has passed in its role
       pm  1  ash -> birch     compression  failed last time, so it may need a fix first
 
     If every booked test passes
@@ -211,6 +211,9 @@ implementations:
 - That the timetable is the one that the booking rule gives, with true prospects and no test worth 0.
 - That the rest of the report is identical to the one without the event.
 - That the forecast also comes true if the event is removed when its results are added.
+
+**Only tested,** on random input: that a refusal for the revisions' order names two that are out of
+order, and that each printed prospect's words are true of the results.
 
 **Only tested,** by examples: reading JSON, including that an unknown field is refused; which
 problem a refusal names; the printed report; and the exit codes. test/large.py runs 225,000 tests,

@@ -10,8 +10,8 @@ import ./readiness { Finding }
 // How likely a proposed test is to pass, best first. Outdated results are still good hints.
 pub table Prospect | description: Str {
   passed_before    | "passed on an older revision"
-  both_have_passed | "each has passed in its role with another partner"
-  one_has_passed   | "one has passed in its role with another partner"
+  both_have_passed | "each has passed in its role"
+  one_has_passed   | "one has passed in its role"
   untried          | "neither has passed in its role"
   failed_before    | "failed last time, so it may need a fix first"
 }
