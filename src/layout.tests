@@ -254,3 +254,16 @@ test "each printed prospect says just what the results show" (runs: List<Run>) {
     expect description == true_description(standing, sender, receiver.trim())
   }
 }
+
+test "a feature waits for each unready need once, and never for itself" {
+  features = Map.of_pairs([
+    (Text("f"), Feature { needs: ["h", "g", "h", "f"] }),
+    ("g", Feature { needs: ["g"] }),
+    ("h", Feature {}),
+  ])
+
+  report = interop.review(Dossier { ..with_forks([]), features })
+  expect report.features.values().map(finding => finding.unready_needs) == [["h", "g"], [], []]
+  expect feature_rows(report)[1..].map(row => row[4])
+    == ["unready, waits for h, g", "unready", "unready"]
+}
