@@ -137,6 +137,9 @@ pub fn review(dossier: Dossier) -> Report fails Problem {
     result.is_ready == every _, finding in result.features { finding.is_ready }
   }
 
+  // A feature is said to wait for each of its unready needs once, and never for itself.
+  claim if succeeds { promises.states_waits(dossier, result.features) }
+
   // A cut leaves a draft that's whole.
   claim if succeeds { promises.is_safe_cut(dossier, result.cut.features) }
 

@@ -195,7 +195,12 @@ fn check_against_model(draft: Dossier, report: Report) {
     draft.features.keys().filter(name => with_needs(draft, name).any(need => lacking.has(need)))
   expect report.features.filter((_, finding) => not finding.is_ready).keys() == unready
   for name, feature in draft.features {
-    expect report.features[name].unready_needs == feature.needs.filter(need => unready.has(need))
+    var awaited = List<Text>()
+    for need in feature.needs {
+      if need != name and unready.has(need) { awaited.push_unique(need) }
+    }
+
+    expect report.features[name].unready_needs == awaited
   }
 
   expect report.is_ready == unready.is_empty()
@@ -391,6 +396,16 @@ test "so do these fixed dossiers, which include each kind of result" {
   for kind in Prospect.all {
     expect pairings.count(pairing => pairing.features.values().has(kind)) >= 10
   }
+}
+
+test "and so does one whose needs are repeated, and in any order" (seed: u64) {
+  var draft = random_dossier(seed), rng = random.new(~seed)
+  features = draft.features.keys()
+  for name in features {
+    draft.features[name].needs = List.filled_by(rng.below(6), _ => pick(edit rng, features))
+  }
+
+  _ = check_everything(draft)
 }
 
 // The dossiers above seldom leave much to choose between. These have one feature, no forks, and

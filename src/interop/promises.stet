@@ -368,6 +368,27 @@ pub spec fn is_unready_only_for_cause(dossier: Dossier, findings: Map<Text, Find
   }
 }
 
+// A feature waits for just the other features in its `needs` that are unready, and names each once.
+pub spec fn states_waits(dossier: Dossier, findings: Map<Text, Finding>) -> Bool {
+  opaque
+  every name, feature in dossier.features {
+    findings.get(name) is some(finding)
+      and has_no_repeats(finding.unready_needs)
+      and (every need in finding.unready_needs { feature.needs.has(need) })
+      and every need in feature.needs {
+        if findings.get(need) is some(needed) {
+          finding.unready_needs.has(need) == (need != name and not needed.is_ready)
+        }
+      }
+  }
+}
+
+pub spec fn has_no_repeats(names: [Text]) -> Bool {
+  every at, name in names {
+    every earlier in 0..at { names[earlier] != name }
+  }
+}
+
 // Mandatory features are essential, and so is all that an essential feature needs.
 pub spec fn finds_essentials(dossier: Dossier, findings: Map<Text, Finding>) -> Bool {
   every name, feature in dossier.features {
