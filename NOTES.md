@@ -70,8 +70,8 @@
   the same revision, the one listed last does. So a failure can supersede a pass, and a pass a
   failure.
 - A test supports only its own feature, and not the features that it needs.
-- An unready feature waits for each unready entry in its `needs`, as written. In a cycle, that can
-  be itself, or a feature that's only waiting for it.
+- An unready feature waits for each unready feature in its `needs`, once each, in the order first
+  written, and never for itself. In a longer cycle, it can wait for one that's only waiting for it.
 - A draft with no features or no revisions is refused, and a cut of every feature doesn't leave a
   ready draft. Each number in the criteria is at least 1.
 - A name that ends with no digit has no number, so `draft2` may come before `draft`. Revisions out of

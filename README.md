@@ -169,6 +169,7 @@ left out, or revisions in the wrong order whose names don't show it.
   feature's *quorum*: how many families have to send it, and how many have to receive it.
 - A feature is ready exactly when it, and all that it needs, has enough senders and receivers. The
   draft is ready exactly when every feature is.
+- A feature waits for exactly the unready features in its `needs`, other than itself, once each.
 - A cut never removes a mandatory feature, a ready one, or anything that a remaining feature needs.
   It has every unready feature that's held to the optional criteria. It's said to leave a ready
   draft exactly when some feature remains, and every one that does was found ready.
@@ -198,7 +199,7 @@ implementations:
 - That the revision that the report names, and that the forecast supposes, is the last one listed.
 - That the list of discarded tests has just those that don't count, in order and with the right
   reasons. Of that list, only the entries for a withdrawn implementation's tests are proved.
-- The families' names, what each unready feature waits for, and that `failures` has nothing extra.
+- The families' names, the order of what a feature waits for, and that `failures` has nothing extra.
 - That no prospect depends on a withdrawn implementation. Apart from its discarded tests, the report
   is the same as if the chair had deleted it and its tests, and kept it only as an unnamed ancestor.
 - That a second review, after the cut is made or the proposed tests have passed, gives the verdict

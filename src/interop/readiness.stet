@@ -10,7 +10,7 @@ pub data Finding {
   is_essential: Bool,  // It's mandatory, or a mandatory feature needs it, however indirectly.
   quorum: Quorum,
   support: Support,
-  unready_needs: List<Text>,
+  unready_needs: List<Text>,  // Each once, in the order first written, and never itself.
 }
 
 // A feature's current tests, and the families that they show working in each role.
@@ -75,6 +75,7 @@ pub fn findings(
         and dossier.features.has(done)
         and supports.has(done)
         and identical(finding.support, supports[done])
+        and are_awaited(finding.unready_needs, done, dossier.features[done].needs, unready)
     }
 
     found[name] = Finding {
@@ -82,7 +83,7 @@ pub fn findings(
       is_essential: essential.is_marked(name),
       quorum: quorum_for(dossier, essential.is_marked(name)),
       support: supports[name],
-      unready_needs: feature.needs.filter(need => unready.is_marked(need)),
+      unready_needs: awaited(name, feature.needs, unready),
     }
   }
 
@@ -93,6 +94,18 @@ pub fn findings(
   }
 
   found
+}
+
+fn awaited(feature: Text, listed: [Text], unready: Levels) -> List<Text> {
+  claim are_awaited(result, feature, listed, unready)
+
+  Set.of(listed.filter(need => need != feature and unready.is_marked(need))).keys()
+}
+
+spec fn are_awaited(names: [Text], feature: Text, listed: [Text], unready: Levels) -> Bool {
+  promises.has_no_repeats(names) and every need: Text {
+    names.has(need) == (listed.has(need) and need != feature and unready.is_marked(need))
+  }
 }
 
 fn tally(dossier: Dossier, family_of: Map<Text, Text>, current: [Test]) -> Map<Text, Support> {
