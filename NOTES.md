@@ -2,11 +2,7 @@
 
 ## Open questions about the spec
 
-- Should the forks of a withdrawn implementation still count as one? The ticket says that the review
-  is as though it had never been listed, which would make two forks of it independent, and could
-  make a draft ready because a team gave up. That breaks rule 1, so the rule wins: ancestry is still
-  traced through a withdrawn implementation, as through a codebase, though the report doesn't name
-  it as an ancestor.
+None.
 
 ## Rules that must always hold
 
@@ -55,6 +51,14 @@
   withdrawn implementation.
 - The review is as though a withdrawn implementation had never been listed. The report only names it
   in its tests, which keep their numbers and are discarded as `withdrawn` before any other reason.
+  But its forks still count as one: ancestry is traced through it, as through a codebase, though the
+  report doesn't name it as an ancestor.
+- Only a feature's own gap is listed among those that can't be closed. One that's out of reach for
+  what it needs isn't listed there, and still gets proposed tests.
+- Names that differ only by an invisible mark count as two, though they're printed alike.
+- A refusal for an unknown name counts tests from 1, as in "test 2". One for faulty JSON gives a
+  path, which counts from 0, as in "tests[1]".
+- Tied pairings aren't shared out, so they can all go to the two teams that are listed first.
 
 ## Other rules
 

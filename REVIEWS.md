@@ -1,5 +1,8 @@
 # Reviews
 
+The owner has since decided all twelve cases below. Cases 5, 6, 7 and 9 were mended, and the others
+stay as they are.
+
 ## 2027-01-07, of 3e322fc
 
 **No bug was found.**
