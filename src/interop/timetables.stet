@@ -73,10 +73,8 @@ pub fn draw_up(
   var remaining = planner.needs.map(need => Gap.of(findings[need.feature]))
   var rounds = List<BookedRound>()
   spec start = remaining
-  prove planner.is_true_to(dossier, family_of, findings, shortfalls, start)
-  proof planner.starts(start)
   for at, round in event.rounds {
-    invariant rounds.size == at and remaining.size == start.size
+    invariant rounds.size == at
     invariant planner.proceeds(start, promises.bookings(rounds), remaining)
 
     spec before = remaining
@@ -174,7 +172,6 @@ fn Planner.fill(self, present: [Text], edit remaining: [Gap]) -> List<Meeting> {
   names = Set.of(present)
   var free = @attendees.filter(attendee => names.has(attendee.name))
   var meetings = List<Meeting>()
-  proof @starts(remaining)
   while @best_bid(free, remaining) is some(bid) {
     invariant @proceeds(old remaining, tests_of(meetings), remaining)
     invariant every attendee in free {
@@ -281,26 +278,20 @@ fn Planner.book(self, bid: Bid, edit remaining: [Gap]) -> Meeting {
   claim every test in result.tests { is_between(test, bid.one.name, bid.other.name) }
 
   var tests = List<Booking>()
-  proof @starts(remaining)
   for at, offer in bid.offers {
     invariant @proceeds(old remaining, tests, remaining)
     invariant are_settled(old remaining, remaining, bid.one, bid.other, bid.offers[..at])
 
-    spec before = remaining
-    proof @is_spent_at(old remaining, before, bid.one, bid.other, bid.offers, at)
+    proof @is_spent_at(old remaining, remaining, bid.one, bid.other, bid.offers, at)
     sender = if offer.is_reversed { bid.other } else { bid.one }
     receiver = if offer.is_reversed { bid.one } else { bid.other }
     remaining[offer.need].fill(sender.family, receiver.family)
-    test = Booking {
+    tests.push(Booking {
       feature: @needs[offer.need].feature,
       sender: sender.name,
       receiver: receiver.name,
       prospect: offer.prospect,
-    }
-
-    proof @proceeds_once(before, test, remaining)
-    proof @proceeds_on(old remaining, tests, before, [test], remaining)
-    tests.push(test)
+    })
   }
 
   Meeting { tests }

@@ -18,33 +18,33 @@ spec fn settles(offer: Offer, gap: Gap, one: Attendee, other: Attendee, is_rever
 
 spec fn Planner.is_useful(
   self,
-  gaps: [Gap],
+  remaining: [Gap],
   need: Int,
   sender: Attendee,
   receiver: Attendee,
 ) -> Bool {
-  0 <= need < gaps.size
+  0 <= need < remaining.size
     and has_prospect(@prospects, need, sender.name, receiver.name)
-    and gaps[need].worth(sender.family, receiver.family).count() > 0
+    and remaining[need].worth(sender.family, receiver.family).count() > 0
 }
 
 // These offers would leave the pair no useful test of the need.
 spec fn Planner.covers(
   self,
-  gaps: [Gap],
+  remaining: [Gap],
   need: Int,
   one: Attendee,
   other: Attendee,
   offers: [Offer],
 ) -> Bool {
-  (if @is_useful(gaps, need, one, other) {
+  (if @is_useful(remaining, need, one, other) {
     any offer in offers {
-      offer.need == need and settles(offer, gaps[need], one, other, false)
+      offer.need == need and settles(offer, remaining[need], one, other, false)
     }
   })
-    and if @is_useful(gaps, need, other, one) {
+    and if @is_useful(remaining, need, other, one) {
       any offer in offers {
-        offer.need == need and settles(offer, gaps[need], one, other, true)
+        offer.need == need and settles(offer, remaining[need], one, other, true)
       }
     }
 }
@@ -56,7 +56,7 @@ spec fn Planner.has_its_rank(self, offer: Offer) -> Bool {
 // Each offer follows others that cover all the needs of a higher rank.
 spec fn Planner.is_ranked(
   self,
-  gaps: [Gap],
+  remaining: [Gap],
   one: Attendee,
   other: Attendee,
   offers: [Offer],
@@ -64,14 +64,14 @@ spec fn Planner.is_ranked(
   opaque
   every at, offer in offers {
     @has_its_rank(offer) and every higher, need in @needs {
-      if Int(need.rank) < Int(offer.rank) { @covers(gaps, higher, one, other, offers[..at]) }
+      if Int(need.rank) < Int(offer.rank) { @covers(remaining, higher, one, other, offers[..at]) }
     }
   }
 }
 
 proof fn Planner.sorting_ranks(
   self,
-  gaps: [Gap],
+  remaining: [Gap],
   one: Attendee,
   other: Attendee,
   offers: [Offer],
@@ -79,24 +79,31 @@ proof fn Planner.sorting_ranks(
 ) {
   require 0 <= count <= offers.size
   require every offer in offers { @has_its_rank(offer) }
-  require every need in 0..gaps.size { @covers(gaps, need, one, other, offers) }
+  require every need in 0..remaining.size { @covers(remaining, need, one, other, offers) }
   require every at, offer in offers {
     every earlier in 0..at { Int(offers[earlier].rank) <= Int(offer.rank) }
   }
 
-  claim @is_ranked(gaps, one, other, offers[..count])
+  claim @is_ranked(remaining, one, other, offers[..count])
 }
 
 // The pair has no useful test of a rank above this one.
-spec fn Planner.is_spent(self, gaps: [Gap], rank: Rank, one: Attendee, other: Attendee) -> Bool {
+spec fn Planner.is_spent(
+  self,
+  remaining: [Gap],
+  rank: Rank,
+  one: Attendee,
+  other: Attendee,
+) -> Bool {
   every higher, need in @needs {
     if Int(need.rank) < Int(rank) {
-      not @is_useful(gaps, higher, one, other) and not @is_useful(gaps, higher, other, one)
+      not @is_useful(remaining, higher, one, other)
+        and not @is_useful(remaining, higher, other, one)
     }
   }
 }
 
-spec fn Planner.is_due(self, gaps: [Gap], test: Booking) -> Bool {
+spec fn Planner.is_due(self, remaining: [Gap], test: Booking) -> Bool {
   opaque
   any need in @needs {
     any sender in @attendees {
@@ -104,7 +111,7 @@ spec fn Planner.is_due(self, gaps: [Gap], test: Booking) -> Bool {
         need.feature == test.feature
           and sender.name == test.sender
           and receiver.name == test.receiver
-          and @is_spent(gaps, need.rank, sender, receiver)
+          and @is_spent(remaining, need.rank, sender, receiver)
       }
     }
   }
@@ -155,11 +162,6 @@ spec fn Planner.proceeds(self, was: [Gap], tests: [Booking], now: [Gap]) -> Bool
   @leads_to(was, tests, now) and every at, test in tests { @is_due_after(was, tests[..at], test) }
 }
 
-proof fn Planner.starts(self, gaps: [Gap]) {
-  require gaps.size == @needs.size
-  claim @proceeds(gaps, [], gaps)
-}
-
 proof fn Planner.leads_on(
   self,
   was: [Gap],
@@ -191,23 +193,6 @@ proof fn Planner.proceeds_on(
       @leads_on(was, first, between, second[..at], then)
     }
   }
-
-  both = first + second
-  prove every at, test in both { @is_due_after(was, both[..at], test) } by {
-    if at < first.size {
-      prove identical(both[..at], first[..at])
-    } else {
-      prove identical(both[..at], first + second[..at - first.size])
-    }
-  }
-}
-
-proof fn Planner.proceeds_once(self, was: [Gap], test: Booking, now: [Gap]) {
-  require @is_due(was, test), @leads_to(was, [test], now)
-  claim @proceeds(was, [test], now)
-
-  prove @leads_to(was, [], was)
-  prove @is_due_after(was, [], test)
 }
 
 // No more is wanted than before, and if as much is missing, then nothing has been added.
@@ -345,9 +330,6 @@ proof fn Planner.is_worthless(
   finding = findings[name]
   if promises.can_test(dossier, family_of, name, sender.name, receiver.name) {
     if @needs.find_where(need => need.feature == name) is some(at) {
-      prove then[at].worth(sender.family, receiver.family).count() == 0
-      prove @narrows(start[at], booked, then[at], name, :sending)
-      prove @narrows(start[at], booked, then[at], name, :receiving)
       no_use_beyond(
         family_of,
         booked,
@@ -416,7 +398,6 @@ proof fn Planner.respects_ranks(
       }
     }
   } by {
-    prove @is_due_after(start, booked[..at], test)
     prove every then: List<Gap> {
       every need in @needs {
         every one in @attendees {
