@@ -78,8 +78,8 @@ None.
   written, and never for itself. In a longer cycle, it can wait for one that's only waiting for it.
 - A draft with no features or no revisions is refused, and a cut of every feature doesn't leave a
   ready draft. Each number in the criteria is at least 1.
-- A name that ends with no digit has no number, so `draft2` may come before `draft`. Revisions out of
-  order are only named in a refusal if the dossier has no other fault.
+- A name that ends with no digit has no number, so `draft2` may come before `draft`. Revisions out
+  of order are only named in a refusal if the dossier has no other fault.
 - A cut is proposed even if the draft would stay unready, and the report says so. Tests are proposed
   for the features in it too, so that the group can choose.
 - To make a cut, the chair also removes its features from `tests`, `changes`, `cannot_send` and

@@ -189,9 +189,9 @@ left out, or revisions in the wrong order whose names don't show it.
   names, at the end of `tests` and in the timetable's order, and nothing else changes. The next
   review then has the forecast's verdict and cut, and each feature lacks just what was forecast.
 
-**Proved,** of the function that picks the names for the text's senders and receivers: each took that
-role in one of the passes that it's given. That it's given those that count, picks each family's
-first, and has its names printed in the right columns is only tested, on random results.
+**Proved,** of the function that picks the names for the text's senders and receivers: each took
+that role in one of the passes that it's given. That it's given those that count, picks each
+family's first, and has its names printed in the right columns is only tested, on random results.
 
 **Only tested,** against a plain model on random dossiers of up to five features and five
 implementations:
@@ -199,7 +199,7 @@ implementations:
 - That the revision that the report names, and that the forecast supposes, is the last one listed.
 - That the list of discarded tests has just those that don't count, in order and with the right
   reasons. Of that list, only the entries for a withdrawn implementation's tests are proved.
-- The families' names, the order of what a feature waits for, and that `failures` has nothing extra.
+- The families' names, the order of `unready_needs`, and that `failures` has nothing extra.
 - That no prospect depends on a withdrawn implementation. Apart from its discarded tests, the report
   is the same as if the chair had deleted it and its tests, and kept it only as an unnamed ancestor.
 - That a second review, after the cut is made or the proposed tests have passed, gives the verdict
