@@ -1,6 +1,7 @@
 import interop {
   Codebase, Criteria, Dossier, Event, Feature, Implementation, Outcome, Quorum, Revision, Round,
 }
+import interop/samples { both_ways, pass, with_names }
 
 fn result(
   feature: Str,
@@ -144,6 +145,21 @@ test "a withdrawn implementation isn't counted with its relatives" {
   expect family_rows(interop.review(draft)) == [["a, b, lib"]]
 }
 
+test "forks of lib and Lib count as two, and a pass counts in a role that's since been dropped" {
+  var draft = Dossier { ..with_names(["f"], ["a", "b"]), tests: both_ways("f") }
+  for name in ["lib", "Lib"] { draft.codebases[name] = Codebase {} }
+  draft.implementations["b"].ancestors = ["Lib"]
+  draft.implementations["a"] = Implementation {
+    ancestors: ["lib"],
+    cannot_send: ["f"],
+    cannot_receive: ["f"],
+  }
+
+  report = interop.review(draft)
+  expect report.is_ready and report.discarded.is_empty()
+  expect family_rows(report) == [["a, lib"], ["b, Lib"]]
+}
+
 // One mandatory feature, f, and the implementations a, a2, b, b2 and c. Those with a 2 are forks.
 fn with_forks(tests: [Test]) -> Dossier {
   Dossier {
@@ -266,4 +282,35 @@ test "a feature waits for each unready need once, and never for itself" {
   expect report.features.values().map(finding => finding.unready_needs) == [["h", "g"], [], []]
   expect feature_rows(report)[1..].map(row => row[4])
     == ["unready, waits for h, g", "unready", "unready"]
+}
+
+test "two features that need each other wait for each other, and only the one with a gap is tested" {
+  var draft = Dossier { ..with_names(["f", "g"], ["a", "b"]), tests: both_ways("f") }
+  draft.features["f"].needs = ["g"]
+  draft.features["g"].needs = ["f"]
+
+  report = interop.review(draft)
+  expect feature_rows(report)[1..].map(row => row[4])
+    == ["unready, waits for g", "unready, waits for f"]
+  expect pairing_rows(report) == [
+    ["a -> b", "g", "neither has passed in its role"],
+    ["b -> a", "g", "neither has passed in its role"],
+  ]
+}
+
+test "what a mandatory feature needs is held to the mandatory criteria, even if they're lower" {
+  var draft = with_names(["f", "n", "x"], ["a", "b"])
+  draft.features["f"].needs = ["n"]
+  for name in ["n", "x"] { draft.features[name].is_optional = true }
+  draft.tests = ["f", "n", "x"].map(name => pass("a", "b", name))
+  draft.criteria.mandatory = Quorum { senders: 1, receivers: 1 }
+
+  report = interop.review(draft)
+  expect feature_rows(report)[1..] == [
+    ["f", "mandatory", "1/1 a", "1/1 b", "ready"],
+    ["n", "mandatory", "1/1 a", "1/1 b", "ready"],
+    ["x", "optional", "1/2 a", "1/2 b", "unready"],
+  ]
+  expect report.cut == Cut { features: ["x"], leaves_ready: true }
+  expect pairing_rows(report) == [["b -> a", "x", "neither has passed in its role"]]
 }

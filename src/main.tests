@@ -282,3 +282,21 @@ test "revisions that are listed newest first are refused" with scenarios {
     expect printed.exit_code == 1 and printed.stdout.count(`"reason": "outdated"`) == 2
   })
 }
+
+test "a refusal counts tests from 1, unless it gives a path, and names the revisions' order last"
+    with scenarios {
+  sound = with_revisions(`{"name": "00"}`, `{"name": "01"}`)
+  misordered = with_revisions(`{"name": "01"}`, `{"name": "00"}`)
+  unlisted = each(sound, misordered).replace(`"receiver": "a"`, `"receiver": "z"`)
+  with_tool(() => {
+    expect run_command("-", input: unlisted) == CommandResult {
+      exit_code: 2,
+      stderr: "interop: test 2 names an unknown implementation, \"z\"\n",
+    }
+
+    expect run_command("-", input: sound.replace(`"passed"}]`, `"Passed"}]`)) == CommandResult {
+      exit_code: 2,
+      stderr: "interop: tests[1].outcome: must be passed or failed\n",
+    }
+  })
+}

@@ -1,4 +1,4 @@
-import ./samples { both_ways, failure, pass, sample, with_withdrawn }
+import ./samples { both_ways, failure, pass, sample, with_names, with_withdrawn }
 
 fn unready_features(report: Report) -> List<Text> {
   report.features.filter((_, finding) => not finding.is_ready).keys()
@@ -52,6 +52,17 @@ test "a failure withdraws that pair's pass, and doesn't block other pairs" {
 
   report = review(Dossier { ..sample(), tests: both_ways("hello") + [failure("a", "c")] })
   expect report.is_ready and report.features["hello"].support.failures == [failure("a", "c")]
+}
+
+test "a failure at an older revision is superseded, even if it was run last and nothing changed" {
+  report = review(Dossier {
+    ..with_names(["f"], ["a", "b"]),
+    revisions: [Revision { name: "00" }, Revision { name: "01" }],
+    tests: [pass("a", "b", "f", "01"), pass("b", "a", "f", "01"), failure("a", "b", "f", "00")],
+  })
+
+  expect report.is_ready and report.features["f"].support.failures.is_empty()
+  expect reasons(report) == [(3, :superseded)]
 }
 
 test "a feature waits for all that it needs, even in a cycle" {

@@ -1,6 +1,6 @@
 import ./dossier { Feature, Quorum }
-import ./interop { review }
-import ./samples { both_ways, failure, pass, sample, with_withdrawn }
+import ./interop { Cut, review }
+import ./samples { both_ways, failure, pass, sample, with_names, with_withdrawn }
 
 // A line for each proposed test, in the plan's order.
 fn proposed(draft: Dossier) -> List<Text> {
@@ -88,6 +88,25 @@ test "one family has nobody to test with" {
   draft.implementations["a"].ancestors = ["b", "c", "d"]
   expect review(draft).plan
     == Plan { pairings: [], shortfalls: [Shortfall { feature: "hello", senders: 2, receivers: 2 }] }
+}
+
+test "a feature that's only out of reach for what it needs has no shortfall, and still gets tests" {
+  var draft = Dossier { ..with_names(["f"], ["a", "b"]), tests: both_ways("f") }
+  draft.features["g"] = Feature { is_optional: true, needs: ["x"] }
+  draft.features["x"] = Feature { is_optional: true }
+  draft.implementations["b"].cannot_send = ["x"]
+  expect proposed(draft) == ["a>b g untried", "a>b x untried", "b>a g untried"]
+
+  report = review(draft)
+  expect report.plan.shortfalls == [Shortfall { feature: "x", senders: 1, receivers: 1 }]
+  expect report.features["g"].unready_needs == ["x"]
+  expect report.cut == Cut { features: ["g", "x"], leaves_ready: true }
+}
+
+test "tied pairings all go to the two teams that are listed first" {
+  pairings = review(with_names(["f", "g", "h"], ["a", "b", "c", "d"])).plan.pairings
+  expect pairings.map(it => "{it.sender}>{it.receiver} {it.features.keys().join(" ")}")
+    == ["a>b f g h", "b>a f g h"]
 }
 
 test "a pairing that helps a mandatory feature comes before one that helps two optional ones" {

@@ -23,12 +23,19 @@ pub fn failure(sender: Str, receiver: Str, feature: Str = "hello", revision: Str
 // Tests that meet the default criteria for a feature.
 pub fn both_ways(feature: Str) -> List<Test> { [pass("a", "b", feature), pass("b", "a", feature)] }
 
-// Mandatory features and unrelated implementations, all of which come to each round of an event.
-pub fn with_event(features: [Text], teams: [Text], limit: Int, rounds: Int = 1) -> Dossier {
+// Mandatory features and unrelated implementations.
+pub fn with_names(features: [Text], teams: [Text]) -> Dossier {
   Dossier {
     ..sample(),
     features: Map.of(features, name => (name, Feature {})),
     implementations: Map.of(teams, name => (name, Implementation {})),
+  }
+}
+
+// Mandatory features and unrelated implementations, all of which come to each round of an event.
+pub fn with_event(features: [Text], teams: [Text], limit: Int, rounds: Int = 1) -> Dossier {
+  Dossier {
+    ..with_names(features, teams),
     event: Event {
       tests_per_meeting: limit,
       rounds: List.filled_by(rounds, n => Round { name: "r{n}", present: teams }),

@@ -1,6 +1,6 @@
 import ./dossier { Codebase, Implementation, Quorum, Round }
 import ./interop { Cut, Forecast, Shortfall, Timetable, review }
-import ./samples { both_ways, failure, pass, with_event, with_withdrawn }
+import ./samples { both_ways, failure, pass, with_event, with_names, with_withdrawn }
 
 fn timetable(draft: Dossier) -> Timetable { review(draft).event else panic("it has an event") }
 
@@ -86,6 +86,22 @@ test "a pair that failed meets last, and one that passed before meets first" {
 test "an event with no rounds books nothing" {
   expect timetable(with_event(["f"], ["a", "b", "c"], limit: 2, rounds: 0))
     == Timetable { rounds: [], forecast: unready([("f", 2)]) }
+}
+
+test "booking doesn't look ahead, though a with c and then a with b would make the draft ready" {
+  var draft = with_names(["f"], ["a", "b", "c"])
+  draft.criteria.mandatory = Quorum { senders: 3, receivers: 3 }
+  draft.event = Event {
+    tests_per_meeting: 2,
+    rounds: [
+      Round { name: "am", present: ["a", "b", "c"] },
+      Round { name: "pm", present: ["a", "b"] },
+    ],
+  }
+
+  expect booked(draft) == ["f a>b, f b>a", ""]
+  expect timetable(draft).forecast == unready([("f", 1)])
+  expect review(draft).plan.shortfalls.is_empty()
 }
 
 test "worth on essential features beats twice as much on optional ones" {
