@@ -1,17 +1,7 @@
 import interop {
   Codebase, Criteria, Dossier, Event, Feature, Implementation, Outcome, Quorum, Revision, Round,
 }
-import interop/samples { both_ways, pass, with_names }
-
-fn result(
-  feature: Str,
-  sender: Str,
-  receiver: Str,
-  outcome: Outcome,
-  revision: Str = "01",
-) -> Test {
-  Test { feature, sender, receiver, revision, outcome }
-}
+import interop/samples { both_ways, failure, pass, with_names }
 
 // Only a -> b can test the unready features, so there is just one possible plan.
 fn crowded() -> Dossier {
@@ -31,11 +21,11 @@ fn crowded() -> Dossier {
       ("fork", Implementation { ancestors: ["a"], cannot_send: all[..3], cannot_receive: all }),
     ]),
     tests: [
-      result("hello", "a", "b", :passed, "00"),
-      result("auth", "a", "b", :passed),
-      result("auth", "a", "b", :failed),
-      result("ping", "a", "b", :passed),
-      result("ping", "fork", "b", :failed),
+      pass("a", "b", "hello", "00"),
+      pass("a", "b", "auth", "01"),
+      failure("a", "b", "auth", "01"),
+      pass("a", "b", "ping", "01"),
+      failure("fork", "b", "ping", "01"),
     ],
     criteria: Criteria {
       mandatory: Quorum { senders: 1, receivers: 1 },
@@ -160,27 +150,19 @@ test "forks of lib and Lib count as two, and a pass counts in a role that's sinc
   expect family_rows(report) == [["a, lib"], ["b, Lib"]]
 }
 
-// One mandatory feature, f, and the implementations a, a2, b, b2 and c. Those with a 2 are forks.
+// One mandatory feature, f, which the last revision changed. Teams with a 2 are forks.
 fn with_forks(tests: [Test]) -> Dossier {
-  Dossier {
-    draft: "forks",
-    revisions: [Revision { name: "00" }, Revision { name: "01", changes: ["f"] }],
-    features: Map.of_pairs([("f", Feature {})]),
-    implementations: Map.of_pairs([
-      ("a", Implementation {}),
-      ("a2", Implementation { ancestors: ["a"] }),
-      ("b", Implementation {}),
-      ("b2", Implementation { ancestors: ["b"] }),
-      ("c", Implementation {}),
-    ]),
-    tests,
-  }
+  var draft = Dossier { ..with_names(["f"], ["a", "a2", "b", "b2", "c"]), tests }
+  draft.revisions[2].changes = ["f"]
+  draft.implementations["a2"].ancestors = ["a"]
+  draft.implementations["b2"].ancestors = ["b"]
+  draft
 }
 
 test "a family is shown by the member whose pass counts, though the library names the family" {
   pairs = [("a", "b"), ("a2", "b"), ("b", "a"), ("b", "a2")]
-  passes = pairs.map(((sender, receiver)) => result("f", sender, receiver, :passed))
-  report = interop.review(with_forks(passes + [result("f", "a", "b", :failed)]))
+  passes = pairs.map(((sender, receiver)) => pass(sender, receiver, "f"))
+  report = interop.review(with_forks(passes + [failure("a", "b", "f")]))
   expect report.features["f"].support.senders.keys() == ["a", "b"]
   expect feature_rows(report)[1] == ["f", "mandatory", "2/2 a2, b", "2/2 b, a", "ready"]
 }
@@ -189,7 +171,8 @@ type Team = a | a2 | b | b2 | c
 data Run { sender: Team, receiver: Team, outcome: Outcome, is_outdated: Bool }
 
 fn Run.as_test(self) -> Test {
-  result("f", @sender.name, @receiver.name, @outcome, if @is_outdated { "00" } else { "01" })
+  revision = if @is_outdated { "00" } else { "02" }
+  Test { ..pass(@sender.name, @receiver.name, "f", revision), outcome: @outcome }
 }
 
 // A role's cell, given who took it in each pass that counts. Relatives have the same initial.
@@ -222,7 +205,7 @@ test "each family in a role is shown by its first member to take it in a pass th
 }
 
 test "a pass against itself improves a prospect, and isn't said to have had a partner" {
-  var draft = with_forks([result("f", "a", "a", :passed), result("f", "b", "b", :passed)])
+  var draft = with_forks([pass("a", "a", "f"), pass("b", "b", "f")])
   draft.implementations.retain((name, _) => name is "a" | "b")
   report = interop.review(draft)
   expect report.discarded.map(it => it.reason) == [:same_family, :same_family]
@@ -271,16 +254,10 @@ test "each printed prospect says just what the results show" (runs: List<Run>) {
   }
 }
 
-test "a feature waits for each unready need once, and never for itself" {
-  features = Map.of_pairs([
-    (Text("f"), Feature { needs: ["h", "g", "h", "f"] }),
-    ("g", Feature { needs: ["g"] }),
-    ("h", Feature {}),
-  ])
-
-  report = interop.review(Dossier { ..with_forks([]), features })
-  expect report.features.values().map(finding => finding.unready_needs) == [["h", "g"], [], []]
-  expect feature_rows(report)[1..].map(row => row[4])
+test "a feature's unready needs are printed in the order written" {
+  var draft = with_names(["f", "g", "h"], ["a", "b"])
+  draft.features["f"].needs = ["h", "g"]
+  expect feature_rows(interop.review(draft))[1..].map(row => row[4])
     == ["unready, waits for h, g", "unready", "unready"]
 }
 

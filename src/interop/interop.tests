@@ -77,6 +77,13 @@ test "a feature waits for all that it needs, even in a cycle" {
   expect review(draft).is_ready
 }
 
+test "a feature waits for each unready need once, and never for itself" {
+  var draft = with_names(["f", "g", "h"], ["a", "b"])
+  draft.features["f"].needs = ["h", "g", "h", "f"]
+  draft.features["g"].needs = ["g"]
+  expect review(draft).features.map((_, finding) => finding.unready_needs) == [["h", "g"], [], []]
+}
+
 test "an optional feature has its own criteria, unless a mandatory one needs it" {
   var draft = Dossier { ..sample(), tests: both_ways("hello") + [pass("a", "b", "extra")] }
   draft.features["extra"] = Feature { is_optional: true }

@@ -163,14 +163,14 @@ test "a withdrawn implementation isn't booked, even if it's present" {
 }
 
 // f is mandatory and ready, and the others are optional and untested.
-fn with_options(options: [Text], teams: [Text], limit: Int) -> Dossier {
+fn with_optional_gaps(options: [Text], teams: [Text], limit: Int) -> Dossier {
   var draft = Dossier { ..with_event([Text("f")] + options, teams, limit), tests: both_ways("f") }
   for name in options { draft.features[name].is_optional = true }
   draft
 }
 
 fn with_x_out_of_reach(limit: Int) -> Dossier {
-  var draft = with_options(["x", "y"], ["a", "b"], limit)
+  var draft = with_optional_gaps(["x", "y"], ["a", "b"], limit)
   draft.implementations["b"].cannot_send = ["x"]
   draft
 }
@@ -192,7 +192,7 @@ test "an essential feature comes first, even if it's out of reach" {
 }
 
 test "a feature is out of reach if one that it needs is, so another pair meets" {
-  var draft = with_options(["g", "x", "y"], ["a", "b", "c"], limit: 2)
+  var draft = with_optional_gaps(["g", "x", "y"], ["a", "b", "c"], limit: 2)
   draft.features["g"].needs = ["x"]
   draft.implementations["a"] = Implementation { cannot_send: ["x", "y"], cannot_receive: ["y"] }
   draft.implementations["b"] = Implementation { cannot_send: ["x"] }
