@@ -5,10 +5,29 @@ import server/scenarios { CommandResult, run_command }
 const relay: Str = embed "../examples/relay.json"
 const relay_report: Str = embed "../examples/relay.txt"
 
+// One mandatory feature, f, which has passed at revision 00 from each of these senders to its
+// receiver. The implementations are a and b.
+fn small_draft(
+  passes: [(Str, Str)],
+  revisions: [Str] = [`{"name": "00"}`],
+  criteria: Str = `{}`,
+) -> Text {
+  tests = passes.map(((sender, receiver)) => """
+    \{"feature": "f", "sender": "{sender}", "receiver": "{receiver}",
+      "revision": "00", "outcome": "passed"}
+    """)
+
+  """
+    \{"draft": "d", "revisions": [{revisions.join(", ")}], "features": \{"f": \{}},
+      "implementations": \{"a": \{}, "b": \{}}, "criteria": {criteria},
+      "tests": [{tests.join(", ")}]}
+    """
+}
+
+const each_way = [("a", "b"), ("b", "a")]
+
 // A draft whose one test meets its criteria.
-const small = `{"draft": "d", "revisions": [{"name": "00"}], "features": {"f": {}},`
-  + `"implementations": {"a": {}, "b": {}}, "criteria": {"mandatory": {"senders": 1, "receivers": 1}},`
-  + `"tests": [{"feature": "f", "sender": "a", "receiver": "b", "revision": "00", "outcome": "passed"}]}`
+const small = small_draft([("a", "b")], criteria: `{"mandatory": {"senders": 1, "receivers": 1}}`)
 
 fn with_tool(scene: fn()) {
   scenarios.run(main, autostart: false, files: [("relay.json", relay)], scene)
@@ -257,36 +276,27 @@ test "a withdrawn implementation is only named in the discarded tests" with scen
   })
 }
 
-// Both of f's passes are at 00, and 01 changed it.
-fn with_revisions(first: Str, second: Str) -> Text {
-  `{"draft": "d", "revisions": [`
-    + "{first}, {second}"
-    + `], "features": {"f": {}},`
-    + `"implementations": {"a": {}, "b": {}}, "tests": [`
-    + `{"feature": "f", "sender": "a", "receiver": "b", "revision": "00", "outcome": "passed"},`
-    + `{"feature": "f", "sender": "b", "receiver": "a", "revision": "00", "outcome": "passed"}]}`
-}
-
 test "revisions that are listed newest first are refused" with scenarios {
   older = `{"name": "00"}`
   newer = `{"name": "01", "changes": ["f"]}`
   with_tool(() => {
-    expect run_command(each("-", "--json -"), input: with_revisions(newer, older))
+    expect run_command(each("-", "--json -"), input: small_draft(each_way, [newer, older]))
       == CommandResult {
         exit_code: 2,
         stderr: `interop: revision "01" is listed before "00", but the oldest has to be first`
           + "\n",
       }
 
-    printed = run_command("--json -", input: with_revisions(older, newer))
+    printed = run_command("--json -", input: small_draft(each_way, [older, newer]))
     expect printed.exit_code == 1 and printed.stdout.count(`"reason": "outdated"`) == 2
   })
 }
 
-test "a refusal counts tests from 1, unless it gives a path, and names the revisions' order last"
-    with scenarios {
-  sound = with_revisions(`{"name": "00"}`, `{"name": "01"}`)
-  misordered = with_revisions(`{"name": "01"}`, `{"name": "00"}`)
+test "a refusal counts tests from 1, but a path counts from 0" with scenarios {
+  sound = small_draft(each_way, [`{"name": "00"}`, `{"name": "01"}`])
+  misordered = small_draft(each_way, [`{"name": "01"}`, `{"name": "00"}`])
+
+  // The revisions' order is only named if there's no other fault.
   unlisted = each(sound, misordered).replace(`"receiver": "a"`, `"receiver": "z"`)
   with_tool(() => {
     expect run_command("-", input: unlisted) == CommandResult {

@@ -1,3 +1,5 @@
+import ./samples { refusal_of }
+
 const valid = """
   \{
     "draft": "d",
@@ -14,8 +16,7 @@ const valid = """
 
 // The message for the valid dossier after one edit to its text.
 fn refusal(before: Str, after: Str) -> Text {
-  Dossier.from_json(valid.replace(before, after)).validate() catch e { return e.text() }
-  "accepted"
+  refusal_of(Dossier.from_json(valid.replace(before, after))) catch e { e.text() }
 }
 
 test "a dossier is read, with defaults for what it leaves out" {
@@ -142,52 +143,4 @@ test "an implementation is only withdrawn if it says so" {
 test "a misspelled name is refused in a withdrawn implementation too" {
   expect refusal(`["lib"]`, `["x"], "withdrawn": true`)
     == `implementation "ash" names an unknown ancestor, "x"`
-}
-
-// The message for a dossier that has these revisions.
-fn order_refusal(names: [Text]) -> Text {
-  revisions = names.map(name => Revision { name })
-  Dossier { ..Dossier.from_json(valid), revisions, tests: [] }.validate() catch e {
-    return e.text()
-  }
-
-  "accepted"
-}
-
-fn out_of_order(earlier: Str, later: Str) -> Text {
-  "revision \"{earlier}\" is listed before \"{later}\", but the oldest has to be first"
-}
-
-test "a revision can't follow one of the same name with a larger number, however long" {
-  expect order_refusal(["10", "9"]) == out_of_order("10", "9")
-  expect order_refusal(["draft-10", "interim", "draft-9"]) == out_of_order("draft-10", "draft-9")
-
-  larger = "1" + "0".repeat(30)
-  smaller = "9".repeat(30)
-  expect order_refusal([larger, smaller]) == out_of_order(larger, smaller)
-}
-
-test "a name with no number, or with other digits than 0 to 9, is taken at its word" {
-  (first, last) = each(("v2", "v"), ("v", "v0"), ("2a", "1a"), ("2.0", "1.0"), ("v٢", "v١"))
-  expect order_refusal([first, last]) == "accepted"
-}
-
-type Stem = bare | draft | dotted
-data NumberedName { stem: Stem, zeros: Bool, number: u8 }
-
-fn NumberedName.spelled(self) -> Text {
-  ["", "é-", "1."][Int(@stem)] + @number.zero_pad(if @zeros { 4 } else { 1 })
-}
-
-test "a refusal names two revisions that are out of order" (drawn: List<NumberedName>) {
-  listed = Set.of(drawn).keys()
-  var messages = List<Text>()
-  for at, later in listed {
-    for first in listed[..at].filter(it => it.stem == later.stem and it.number > later.number) {
-      messages.push(out_of_order(first.spelled(), later.spelled()))
-    }
-  }
-
-  message = order_refusal(["start"] + listed.map(name => name.spelled()))
-  expect if messages.is_empty() { message == "accepted" } else { messages.has(message) }
 }

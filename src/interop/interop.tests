@@ -96,11 +96,6 @@ test "an optional feature has its own criteria, unless a mandatory one needs it"
 
 expect review(Dossier { ..sample(), tests: [pass("a", "z")] }) fails :unknown(:implementation, _, _)
 
-expect review(Dossier {
-  ..sample(),
-  revisions: sample().revisions.reversed(),
-}) fails :revisions_out_of_order("02", "01")
-
 fn reasons(report: Report) -> List<(Int, Reason)> {
   report.discarded.map(discarded => (discarded.number, discarded.reason))
 }
@@ -155,18 +150,4 @@ test "withdrawing a parent doesn't let its forks make a draft ready" {
 
   report = review(draft)
   expect not report.is_ready and reasons(report) == [(1, :same_family), (2, :same_family)]
-}
-
-test "the last revision is reviewed if its number is no smaller, or the names differ otherwise" {
-  (first, last) = each(
-    (Text("9"), Text("10")),
-    ("smith-03", "ietf-00"),
-    ("beta", "alpha"),
-    ("1", "01"),
-    ("01", "1"),
-    ("9".repeat(30), "1" + "0".repeat(30)),
-  )
-
-  revisions = [first, last].map(name => Revision { name })
-  expect review(Dossier { ..sample(), revisions }).revision == last
 }

@@ -1,4 +1,4 @@
-// Short ways to write a dossier in a test.
+// Short ways to write a dossier in a test, and to see why one is refused.
 
 import ./dossier { Dossier, Event, Feature, Implementation, Revision, Round, Test }
 
@@ -50,4 +50,10 @@ pub fn with_withdrawn(teams: [Text]) -> Dossier {
     features: Map.of_pairs([("f", Feature {})]),
     implementations: Map.of(teams, name => (name, Implementation { is_withdrawn: name == "w" })),
   }
+}
+
+// The message that a dossier is refused with, or "accepted".
+pub fn refusal_of(dossier: Dossier) -> Text {
+  dossier.validate() catch e { return e.text() }
+  "accepted"
 }
