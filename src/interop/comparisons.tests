@@ -1,9 +1,10 @@
 // Compares the library with the model in model.tests, on the dossiers that generators.tests draws.
 
 import json
-import random
+import random { Rng }
 import ./generators {
-  pick, random_dossier, with_lost_causes, with_many_choices, with_random_event, with_withdrawals,
+  random_dossier, with_jumbled_needs, with_lost_causes, with_many_choices, with_random_event,
+  with_withdrawals,
 }
 import ./interop {
   Discarded, Dossier, Forecast, Prospect, Reason, Report, Shortfall, Test, Timetable, review,
@@ -145,12 +146,14 @@ fn check_everything(draft: Dossier) -> Report {
 }
 
 test "a review agrees with the model, and its cut and its plan do what they say" (seed: u64) {
-  _ = check_everything(random_dossier(seed))
+  var rng = random.new(seed)
+  _ = check_everything(random_dossier(edit rng))
 }
 
 test "fixed dossiers with each kind of result agree with the model" {
   set_time_limit(120s)
-  reports = List.filled_by(500, seed => check_everything(random_dossier(u64(seed))))
+  var rng = random.new(0)
+  reports = List.filled_by(500, _ => check_everything(random_dossier(edit rng)))
   expect reports.count(report => report.is_ready) >= 10
   expect reports.count(report => not report.is_ready and report.cut.leaves_ready) >= 10
   expect reports.count(report => not report.is_ready and report.plan.shortfalls.is_empty()) >= 10
@@ -169,18 +172,14 @@ test "fixed dossiers with each kind of result agree with the model" {
 }
 
 test "a review agrees with the model when needs are repeated, and in any order" (seed: u64) {
-  var draft = random_dossier(seed), rng = random.new(~seed)
-  features = draft.features.keys()
-  for name in features {
-    draft.features[name].needs = List.filled_by(rng.below(6), _ => pick(edit rng, features))
-  }
-
-  _ = check_everything(draft)
+  var rng = random.new(seed)
+  _ = check_everything(with_jumbled_needs(edit rng))
 }
 
 test "no other plan is shorter, or as short and likelier" {
   set_time_limit(120s)
-  for seed in 0..1000 { _ = check_everything(with_many_choices(u64(seed))) }
+  var rng = random.new(0)
+  for _ in 0..1000 { _ = check_everything(with_many_choices(edit rng)) }
 }
 
 // --- Events ---
@@ -236,12 +235,14 @@ fn check_forecast(draft: Dossier, revision: Text, timetable: Timetable) {
 test "an event's timetable agrees with the model, and its forecast with the next review" (
   seed: u64,
 ) {
-  _ = check_event(with_random_event(seed))
+  var rng = random.new(seed)
+  _ = check_event(with_random_event(edit rng))
 }
 
 test "fixed events with each kind of booking and forecast agree with the model" {
   set_time_limit(120s)
-  timetables = List.filled_by(1000, seed => check_event(with_random_event(u64(seed))))
+  var rng = random.new(0)
+  timetables = List.filled_by(1000, _ => check_event(with_random_event(edit rng)))
   forecasts = timetables.map(timetable => timetable.forecast)
   expect forecasts.count(it => it.is_ready) >= 10
   expect forecasts.count(it => not it.is_ready and it.cut.leaves_ready) >= 10
@@ -263,14 +264,16 @@ test "fixed events with each kind of booking and forecast agree with the model" 
 }
 
 test "a timetable agrees with the model when features are out of reach" (seed: u64) {
-  _ = check_event(with_lost_causes(seed))
+  var rng = random.new(seed)
+  _ = check_event(with_lost_causes(edit rng))
 }
 
 test "fixed events whose meetings mix each two ranks agree with the model" {
   set_time_limit(120s)
+  var rng = random.new(0)
   var mixes = List<List<Int>>()
-  for seed in 0..500 {
-    draft = with_lost_causes(u64(seed))
+  for _ in 0..500 {
+    draft = with_lost_causes(edit rng)
     report = review(draft)
     for meeting in check_event(draft).rounds.flat_map(round => round.meetings) {
       mixes.push(meeting.tests.map(test => model.rank(draft, report, test.feature)))
@@ -300,10 +303,10 @@ fn check_as_if_never_listed(draft: Dossier) {
   }
 }
 
-fn check_withdrawals(seed: u64) -> Report {
-  eventful = with_withdrawals(with_random_event(seed), seed)
-  choices = with_withdrawals(with_many_choices(seed), seed)
-  plain = with_withdrawals(random_dossier(seed), seed)
+fn check_withdrawals(edit rng: Rng) -> Report {
+  eventful = with_withdrawals(with_random_event(edit rng), edit rng)
+  choices = with_withdrawals(with_many_choices(edit rng), edit rng)
+  plain = with_withdrawals(random_dossier(edit rng), edit rng)
   for draft in [eventful, choices, plain] { check_as_if_never_listed(draft) }
 
   _ = check_event(eventful)
@@ -314,12 +317,14 @@ fn check_withdrawals(seed: u64) -> Report {
 test "a review with withdrawn teams agrees with the model, and with one that purges them" (
   seed: u64,
 ) {
-  _ = check_withdrawals(seed)
+  var rng = random.new(seed)
+  _ = check_withdrawals(edit rng)
 }
 
 test "fixed dossiers with each other reason beside a withdrawal agree with the model" {
   set_time_limit(120s)
-  reports = List.filled_by(500, seed => check_withdrawals(u64(seed)))
+  var rng = random.new(0)
+  reports = List.filled_by(500, _ => check_withdrawals(edit rng))
   affected = reports.filter(report => report.discarded.any(it => it.reason == :withdrawn))
   for reason in Reason.all {
     expect affected.count(report => report.discarded.any(it => it.reason == reason)) >= 10

@@ -1,11 +1,12 @@
-// Draws the random dossiers that comparisons.tests runs on.
+// Draws the random dossiers that comparisons.tests runs on. A test seeds one Rng and passes it to
+// each generator in turn, so that no two of them repeat the same draws.
 
 import random { Rng }
 import ./interop {
   Codebase, Criteria, Dossier, Event, Feature, Implementation, Quorum, Revision, Round, Test,
 }
 
-pub fn pick(edit rng: Rng, names: [Text]) -> Text { names[rng.below(names.size)] }
+fn pick(edit rng: Rng, names: [Text]) -> Text { names[rng.below(names.size)] }
 
 fn some_of(edit rng: Rng, names: [Text], one_in: Int) -> List<Text> {
   names.filter(_ => rng.below(one_in) == 0)
@@ -16,8 +17,7 @@ fn random_quorum(edit rng: Rng) -> Quorum {
 }
 
 // Names are few, so that cycles, repeated tests and shared ancestors are all common.
-pub fn random_dossier(seed: u64) -> Dossier {
-  var rng = random.new(seed)
+pub fn random_dossier(edit rng: Rng) -> Dossier {
   features = List.filled_by(1 + rng.below(5), n => "f{n}")
   teams = List.filled_by(1 + rng.below(5), n => "i{n}")
   bases = List.filled_by(rng.below(3), n => "c{n}")
@@ -65,10 +65,20 @@ pub fn random_dossier(seed: u64) -> Dossier {
   }
 }
 
+// A random dossier whose needs may be repeated, and come in any order.
+pub fn with_jumbled_needs(edit rng: Rng) -> Dossier {
+  var draft = random_dossier(edit rng)
+  features = draft.features.keys()
+  for name in features {
+    draft.features[name].needs = List.filled_by(rng.below(6), _ => pick(edit rng, features))
+  }
+
+  draft
+}
+
 // The dossiers above seldom leave much to choose between. These have one feature, no forks, and
 // results that are mostly outdated or failures.
-pub fn with_many_choices(seed: u64) -> Dossier {
-  var rng = random.new(seed)
+pub fn with_many_choices(edit rng: Rng) -> Dossier {
   teams = List.filled_by(3 + rng.below(3), n => "i{n}")
 
   Dossier {
@@ -99,8 +109,8 @@ pub fn with_many_choices(seed: u64) -> Dossier {
 }
 
 // A random dossier with more teams and fewer results, so that a round has several meetings.
-pub fn with_random_event(seed: u64) -> Dossier {
-  var draft = random_dossier(seed), rng = random.new(~seed)
+pub fn with_random_event(edit rng: Rng) -> Dossier {
+  var draft = random_dossier(edit rng)
   features = draft.features.keys()
   for n in 0..rng.below(4) {
     draft.implementations["guest{9 - n}"] = Implementation {
@@ -128,8 +138,8 @@ pub fn with_random_event(seed: u64) -> Dossier {
 
 // The events above seldom make a pair choose between optional features. In these, most features are
 // optional, and many are out of reach because so many teams lack a role.
-pub fn with_lost_causes(seed: u64) -> Dossier {
-  var draft = with_random_event(seed), rng = random.new(seed +% 2_000_000)
+pub fn with_lost_causes(edit rng: Rng) -> Dossier {
+  var draft = with_random_event(edit rng)
   features = draft.features.keys()
   for name in features { draft.features[name].is_optional = rng.below(8) > 0 }
   for name in draft.implementations.keys() {
@@ -140,8 +150,8 @@ pub fn with_lost_causes(seed: u64) -> Dossier {
 }
 
 // Withdraws about a third of the teams, and gives those more ancestors and more forks.
-pub fn with_withdrawals(take draft: Dossier, seed: u64) -> Dossier {
-  var rng = random.new(seed +% 1_000_000), result = draft
+pub fn with_withdrawals(take draft: Dossier, edit rng: Rng) -> Dossier {
+  var result = draft
   teams = result.implementations.keys()
   for name in some_of(edit rng, teams, 3) {
     result.implementations[name].is_withdrawn = true
