@@ -18,23 +18,23 @@ pub fn families(dossier: Dossier) -> Map<Text, Text> {
   claim promises.omits_withdrawn(dossier, result)
 
   names = dossier.active_names() + dossier.codebases.keys()
-  var ranks = rank_in_order(names)
-  spec start = ranks
+  var seniority = seniority_by_listing(names)
+  spec start = seniority
   links = kinship(dossier)
-  ranks.spread(links)
-  family_of = name_by_rank(names, ranks)
+  seniority.spread(links)
+  family_of = name_by_seniority(names, seniority)
 
-  // A withdrawn ancestor has no family, so it's by its rank that its forks are tied together.
+  // A withdrawn ancestor has no family, so its forks are tied together by its seniority.
   prove every name, _ in dossier.implementations {
     every ancestor: Text {
       if is_active(dossier, name) and descends_from(dossier, name, ancestor) {
-        ranks.of(name) == ranks.of(ancestor)
+        seniority.of(name) == seniority.of(ancestor)
           and (promises.is_withdrawn(dossier, ancestor)
             or promises.same_family(family_of, name, ancestor))
       }
     }
   } by {
-    ranks_agree(dossier, links, ranks, name, ancestor)
+    seniorities_agree(dossier, links, seniority, name, ancestor)
   }
 
   prove every name, _ in dossier.implementations {
@@ -42,34 +42,34 @@ pub fn families(dossier: Dossier) -> Map<Text, Text> {
       family_of.has(name) and is_tied(dossier, family_of[name], name)
     }
   } by {
-    traces_to_root(dossier, start, links, family_of[name], name, ranks.of(name))
+    traces_to_root(dossier, start, links, family_of[name], name, seniority.of(name))
   }
 
   proof stay_apart(dossier, family_of)
   family_of
 }
 
-// The earlier a name is listed, the higher its level, so that it prevails in its family.
-fn rank_in_order(names: [Text]) -> Levels {
+// The earlier a name is listed, the higher its *seniority*, so that it prevails in its family.
+fn seniority_by_listing(names: [Text]) -> Levels {
   claim every name in names { result.of(name) > 0 }
   claim every name: Text {
     result.of(name) == 0 or names.get(names.size - result.of(name)) == name
   }
 
-  var ranks = Levels.new()
-  for index, name in names { ranks.raise(name, names.size - index) }
-  ranks
+  var seniority = Levels.new()
+  for index, name in names { seniority.raise(name, names.size - index) }
+  seniority
 }
 
-fn name_by_rank(names: [Text], ranks: Levels) -> Map<Text, Text> {
+fn name_by_seniority(names: [Text], seniority: Levels) -> Map<Text, Text> {
   claim every name in names {
-    result.has(name) and result.get(name) == names.get(names.size - ranks.of(name))
+    result.has(name) and result.get(name) == names.get(names.size - seniority.of(name))
   }
 
   claim every name, family in result { names.has(name) and names.has(family) }
 
   var family_of = Map<Text, Text>()
-  for name in names { family_of[name] = names[names.size - ranks.of(name)] }
+  for name in names { family_of[name] = names[names.size - seniority.of(name)] }
   family_of
 }
 

@@ -94,7 +94,7 @@ fn check_pairings(draft: Dossier, report: Report) {
     expect not pairing.features.is_empty()
     for feature, given in pairing.features {
       expect given
-        == model.prospect(model.last_results(draft, feature), pairing.sender, pairing.receiver)
+        == model.prospect(model.newest_results(draft, feature), pairing.sender, pairing.receiver)
     }
   }
 

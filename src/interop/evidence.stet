@@ -9,8 +9,9 @@ import ./promises { changed_after, counts_at, is_newer, need_changed_after, plac
 pub data Evidence {
   current: List<Test>,
   discarded: List<Discarded>,
-  // Hints for planning: one for each subject, current or not, unless one of its two is withdrawn.
-  newest: List<Test>,
+  // Each active pair's newest result for each feature and direction, even if it was discarded. The
+  // prospects of further tests go by these.
+  newest_results: List<Test>,
 }
 
 // `number` is the test's place in the dossier, counting from 1.
@@ -38,7 +39,7 @@ pub fn sift(dossier: Dossier, family_of: Map<Text, Text>) -> Evidence {
   }
 
   history = History.of(dossier)
-  newest = newest_tests(dossier, history)
+  newest_indexes = find_newest(dossier, history)
 
   var current = List<Test>(), discarded = List<Discarded>()
   for index, test in dossier.tests {
@@ -46,7 +47,7 @@ pub fn sift(dossier: Dossier, family_of: Map<Text, Text>) -> Evidence {
       if counts_at(dossier, family_of, done) { current.has(dossier.tests[done]) }
     }
 
-    is_newest = newest[subject(test)] == index
+    is_newest = newest_indexes[subject(test)] == index
     prove is_newest == not promises.is_superseded(dossier, index)
     verdict = objection(dossier, test, history, family_of, is_newest)
     prove (verdict is none) == counts_at(dossier, family_of, index)
@@ -56,9 +57,9 @@ pub fn sift(dossier: Dossier, family_of: Map<Text, Text>) -> Evidence {
     }
   }
 
-  var hints = newest.map((_, index) => dossier.tests[index])
-  hints.retain(test => not has_withdrawn_party(dossier, test))
-  Evidence { current, discarded, newest: hints }
+  var newest_results = newest_indexes.map((_, index) => dossier.tests[index])
+  newest_results.retain(test => not has_withdrawn_party(dossier, test))
+  Evidence { current, discarded, newest_results }
 }
 
 fn has_withdrawn_party(dossier: Dossier, test: Test) -> Bool {
@@ -170,28 +171,30 @@ fn subject(test: Test) -> Subject {
 }
 
 // For each subject, the index of the test at the newest revision, and of those the last one run.
-fn newest_tests(dossier: Dossier, history: History) -> Map<Subject, Int> {
+fn find_newest(dossier: Dossier, history: History) -> Map<Subject, Int> {
   proved require history.places_revisions(dossier)
   claim are_newest(dossier, result, dossier.tests.size)
 
   tests = dossier.tests
-  var newest = Map<Subject, Int>()
+  var newest_indexes = Map<Subject, Int>()
   for index, test in tests {
-    invariant are_newest(dossier, newest, index)
+    invariant are_newest(dossier, newest_indexes, index)
 
-    edit best = newest.get_or_insert(subject(test), index)
+    edit best = newest_indexes.get_or_insert(subject(test), index)
     if history.positions[test.revision] >= history.positions[tests[best].revision] { best = index }
   }
 
-  newest
+  newest_indexes
 }
 
 // They're the newest of the first `count` tests.
-spec fn are_newest(dossier: Dossier, newest: Map<Subject, Int>, count: Int) -> Bool {
+spec fn are_newest(dossier: Dossier, newest_indexes: Map<Subject, Int>, count: Int) -> Bool {
   count <= dossier.tests.size
-    and (every key, best in newest { 0 <= best < count and subject(dossier.tests[best]) == key })
+    and (every key, best in newest_indexes {
+      0 <= best < count and subject(dossier.tests[best]) == key
+    })
     and every index in 0..count {
-      newest.get(subject(dossier.tests[index])) is some(best)
+      newest_indexes.get(subject(dossier.tests[index])) is some(best)
         and (best == index or is_newer(dossier, best, index))
     }
 }

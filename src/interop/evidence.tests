@@ -21,10 +21,11 @@ test "a test counts from the revision that last changed its feature" {
   expect judge(dossier, [pass("a", "b", revision: "01")]) == "outdated"
 }
 
-test "revisions go by their order, and not by their names" {
+test "revisions go by their places in the list, and not by how their names sort as text" {
+  (older, newer) = each(("9", "10"), ("beta", "alpha"))
   var dossier = sample()
-  dossier.revisions = [Revision { name: "9" }, Revision { name: "10", changes: ["hello"] }]
-  expect judge(dossier, [pass("a", "b", revision: "9"), pass("b", "a", revision: "10")])
+  dossier.revisions = [Revision { name: older }, Revision { name: newer, changes: ["hello"] }]
+  expect judge(dossier, [pass("a", "b", revision: older), pass("b", "a", revision: newer)])
     == "outdated counts"
 }
 

@@ -3,11 +3,11 @@
 part proofs/gaps
 
 import ./dossier { Dossier, Outcome, Test }
-import ./matching { Demand, Offer }
+import ./matching { Demand, Contribution }
 import ./promises { Role, can_test, is_active }
 import ./readiness { Finding }
 
-// How likely a proposed test is to pass, best first. Outdated results are still good hints.
+// How likely a proposed test is to pass, best first. Outdated results still count toward it.
 pub table Prospect | description: Str {
   passed_before    | "passed on an older revision"
   both_have_passed | "each has passed in its role"
@@ -79,13 +79,13 @@ pub fn Candidate.proposal(self) -> Proposal {
 // An implementation in one role, and whether any pair's newest result has it passing there.
 type Party { name: Str, family: Str, has_passed: Bool }
 
-// Every test of a feature that two families could run, best first. `results` has the newest result
-// of each pair that has tried it.
+// Every test of a feature that two families could run, best first. `newest_results` are just that
+// feature's.
 pub fn candidates(
   dossier: Dossier,
   family_of: Map<Text, Text>,
   feature: Text,
-  results: [Test],
+  newest_results: [Test],
 ) -> List<Candidate> {
   claim every candidate in result { candidate.is_valid(dossier, family_of, feature) }
   claim every sender, _ in dossier.implementations {
@@ -96,7 +96,7 @@ pub fn candidates(
     }
   }
 
-  passes = results.filter(test => test.outcome == :passed)
+  passes = newest_results.filter(test => test.outcome == :passed)
   have_sent = Set.of(passes.map(test => test.sender))
   have_received = Set.of(passes.map(test => test.receiver))
 
@@ -138,11 +138,11 @@ pub fn candidates(
     }
   }
 
-  pair_up(senders, receivers, results)
+  pair_up(senders, receivers, newest_results)
 }
 
 // Each sender with each receiver of another family, best first.
-fn pair_up(senders: [Party], receivers: [Party], results: [Test]) -> List<Candidate> {
+fn pair_up(senders: [Party], receivers: [Party], newest_results: [Test]) -> List<Candidate> {
   claim every candidate in result {
     senders.has(candidate.sender)
       and receivers.has(candidate.receiver)
@@ -155,7 +155,7 @@ fn pair_up(senders: [Party], receivers: [Party], results: [Test]) -> List<Candid
   for at, sender in senders {
     invariant every done in senders[..at] { is_paired(found, done, receivers) }
 
-    sent = results.filter(test => test.sender == sender.name)
+    sent = newest_results.filter(test => test.sender == sender.name)
     outcomes = Map.of(sent, test => (test.receiver, test.outcome))
     for receiver in receivers {
       if sender.family == receiver.family { continue }
@@ -215,13 +215,13 @@ fn Gap.narrow(edit self, candidates: [Candidate]) -> List<Proposal> {
 // The positions of the fewest tests that narrow the gap all the way, and of those the likeliest.
 fn Gap.best_choice(self, candidates: [Candidate]) -> List<Int> {
   var senders = Set<Text>(), receivers = Set<Text>()
-  offers = candidates.map(candidate => Offer {
+  contributions = candidates.map(candidate => Contribution {
     sender: @senders.number(candidate.sender.family, edit senders),
     receiver: @receivers.number(candidate.receiver.family, edit receivers),
     prospect: candidate.prospect,
   })
 
-  matching.choose(offers, @senders.demand(senders), @receivers.demand(receivers))
+  matching.choose(contributions, @senders.demand(senders), @receivers.demand(receivers))
 }
 
 // A wanted family's place among those seen so far, or none if it isn't wanted.

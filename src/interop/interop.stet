@@ -252,10 +252,11 @@ pub fn review(dossier: Dossier) -> Report fails Problem {
   }
 
   proof numbering.agrees_with_places(dossier)
-  plan = plans.propose(dossier, families, features, sifted.newest)
+  plan = plans.propose(dossier, families, features, sifted.newest_results)
   var timetable: Timetable? = none
   if dossier.event is some(event) {
-    rounds = timetables.draw_up(dossier, event, families, features, plan.shortfalls, sifted.newest)
+    rounds =
+      timetables.draw_up(dossier, event, families, features, plan.shortfalls, sifted.newest_results)
     prove forecasts.are_listed(dossier, rounds)
     forecast = Forecast.of(forecasts.with_passes(dossier, rounds))
     timetable = Timetable { rounds, forecast }

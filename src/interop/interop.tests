@@ -44,7 +44,7 @@ test "an outdated pass doesn't make a feature ready" {
     == [Discarded { number: 1, test: draft.tests[0], reason: :outdated }]
 }
 
-test "a failure withdraws that pair's pass, and doesn't block other pairs" {
+test "a failure supersedes that pair's pass, and doesn't block other pairs" {
   expect not review(Dossier {
     ..sample(),
     tests: both_ways("hello") + [failure("a", "b")],

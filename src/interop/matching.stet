@@ -7,10 +7,10 @@ import graph
 import ./gaps { Prospect }
 
 // A test, and the family that it could add in each role.
-pub data Offer { sender: Int?, receiver: Int?, prospect: Prospect }
+pub data Contribution { sender: Int?, receiver: Int?, prospect: Prospect }
 
-// Offers number a role's families from 0 as they first appear, and `wanted` of those are to be
-// added.
+// Contributions number a role's families from 0 as they first appear, and `wanted` of those are to
+// be added.
 pub data Demand { families: Int, wanted: Int }
 
 const source = 0
@@ -27,17 +27,18 @@ const any_receiver = 5
 fn sender_node(family: Int) -> Int { 6 + 2 * family }
 fn receiver_node(family: Int) -> Int { 7 + 2 * family }
 
-// The positions of the fewest offers that meet both demands, in order. Of such choices it
-// takes one with the fewest pairs that failed, and then the best prospects. `offers` is best first.
-pub fn choose(offers: [Offer], senders: Demand, receivers: Demand) -> List<Int> {
-  (positions, edges) = test_edges(offers, senders, receivers)
+// The positions of the fewest contributions that meet both demands, in order. Of such choices it
+// takes one with the fewest pairs that failed, and then the best prospects. `contributions` is best
+// first.
+pub fn choose(contributions: [Contribution], senders: Demand, receivers: Demand) -> List<Int> {
+  (positions, edges) = test_edges(contributions, senders, receivers)
   network = network_of(edges, senders, receivers)
 
   no_singles = capacities(network, [senders.wanted, receivers.wanted, 0, 0])
   doubles = network.max_flow(source, sink, no_singles).total
   tests = senders.wanted + receivers.wanted - doubles
 
-  var costs = positions.map(position => cost(offers[position].prospect, tests))
+  var costs = positions.map(position => cost(contributions[position].prospect, tests))
   costs.grow_to(network.edge_count, 0)
   limits = [senders.wanted, receivers.wanted, receivers.wanted - doubles, senders.wanted - doubles]
   flow = network.min_cost_flow(source, sink, capacities(network, limits), costs, tests)
@@ -56,9 +57,9 @@ fn cost(prospect: Prospect, tests: Int) -> u32 {
 }
 
 // An edge for each double that could be chosen, and one for each family's best single, which is its
-// first offer. The first list has the position of each edge's offer.
+// first contribution. The first list has the position of each edge's contribution.
 fn test_edges(
-  offers: [Offer],
+  contributions: [Contribution],
   senders: Demand,
   receivers: Demand,
 ) -> (List<Int>, List<(Int, Int)>) {
@@ -67,19 +68,19 @@ fn test_edges(
   // A sender only needs its best `receivers.wanted` partners, since the rest of a choice can't take
   // them all.
   var partners = List.filled(senders.families, Set<Int>())
-  for position, offer in offers {
-    if offer.sender is some(sender) and offer.receiver is some(receiver) {
+  for position, contribution in contributions {
+    if contribution.sender is some(sender) and contribution.receiver is some(receiver) {
       if partners[sender].size < receivers.wanted and partners[sender].add(receiver) {
         edges.push((sender_node(sender), receiver_node(receiver)))
       }
     }
 
-    if offer.sender == next_sender {
+    if contribution.sender == next_sender {
       edges.push((sender_node(next_sender), any_receiver))
       next_sender += 1
     }
 
-    if offer.receiver == next_receiver {
+    if contribution.receiver == next_receiver {
       edges.push((any_sender, receiver_node(next_receiver)))
       next_receiver += 1
     }

@@ -99,7 +99,7 @@ pub fn could_run(draft: Dossier, feature: Text, sender: Text, receiver: Text) ->
 }
 
 // Each active pair's newest result for a feature, whether or not it counts.
-pub fn last_results(draft: Dossier, feature: Text) -> List<Test> {
+pub fn newest_results(draft: Dossier, feature: Text) -> List<Test> {
   var results = List<Test>()
   for index, test in draft.tests {
     if involves_withdrawn(draft, test.sender, test.receiver) { continue }
@@ -148,7 +148,7 @@ pub fn best_plan(draft: Dossier, report: Report, feature: Text) -> (Int, Int, Co
     finding.support.receivers.keys().sum(name => bit[name]),
   )
 
-  results = last_results(draft, feature)
+  results = newest_results(draft, feature)
   var tests = List<(Int, Int, Prospect)>()
   for sender in teams {
     for receiver in teams {
@@ -230,7 +230,7 @@ data Agenda { tests: List<Booking> = [], worths: [Int; 3] = [0, 0, 0] }
 fn agenda_for(draft: Dossier, report: Report, booked: [Booking], one: Text, other: Text) -> Agenda {
   var possible = List<Booking>()
   for feature, _ in draft.features {
-    results = last_results(draft, feature)
+    results = newest_results(draft, feature)
     for (sender, receiver) in [(one, other), (other, one)] {
       if could_run(draft, feature, sender, receiver)
           and report.families[one] != report.families[other] {

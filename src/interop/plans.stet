@@ -21,18 +21,17 @@ pub data Shortfall { feature: Text, senders: Int, receivers: Int }
 // The tests to propose for one feature, and how many families it would still lack in each role.
 data Remedy { proposals: List<Proposal>, senders: Int, receivers: Int }
 
-// `newest` has each active pair's newest result for each feature, even if it was discarded.
 pub fn propose(
   dossier: Dossier,
   family_of: Map<Text, Text>,
   findings: Map<Text, Finding>,
-  newest: [Test],
+  newest_results: [Test],
 ) -> Plan {
   proved require promises.states_criteria(dossier, findings)
   claim promises.can_be_run(dossier, family_of, result.pairings)
   claim promises.closes_gaps(dossier, family_of, findings, result)
 
-  var results = newest.group_by(test => test.feature)
+  var newest_by_feature = newest_results.group_by(test => test.feature)
   var remedies = Map<Text, Remedy>()
   for feature, finding in findings {
     invariant every done, remedy in remedies {
@@ -44,8 +43,8 @@ pub fn propose(
         and remedy.closes(dossier, family_of, done, :receiving, findings[done])
     }
 
-    tried = results.get_or_insert(feature, [])
-    remedies[feature] = Remedy.of(dossier, family_of, feature, finding, tried)
+    remedies[feature] =
+      Remedy.of(dossier, family_of, feature, finding, newest_by_feature.get_or_insert(feature, []))
   }
 
   plan = Plan { pairings: pairings(remedies, findings), shortfalls: shortfalls(remedies) }
@@ -65,7 +64,7 @@ fn Remedy.of(
   family_of: Map<Text, Text>,
   feature: Text,
   finding: Finding,
-  tried: [Test],
+  newest_results: [Test],
 ) -> Remedy {
   claim result.can_be_run(dossier, family_of, feature)
   claim result.closes(dossier, family_of, feature, :sending, finding)
@@ -73,7 +72,7 @@ fn Remedy.of(
 
   var gap = Gap.of(finding), proposals = List<Proposal>()
   if gap.is_open() {
-    proposals = gap.close(gaps.candidates(dossier, family_of, feature, tried))
+    proposals = gap.close(gaps.candidates(dossier, family_of, feature, newest_results))
   }
 
   remedy = Remedy { proposals, senders: gap.senders.missing, receivers: gap.receivers.missing }

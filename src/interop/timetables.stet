@@ -18,44 +18,43 @@ pub data Meeting { tests: List<Booking> }
 pub data Booking { feature: Text, sender: Text, receiver: Text, prospect: Prospect }
 
 // A feature that had a gap before the event.
-data Need { feature: Text, rank: Rank }
+data OpenFeature { name: Text, rank: Rank }
 
 data Attendee { name: Text, family: Text }
 
 // What's known before the event, which bookings don't alter.
 type Planner {
   tests_per_meeting: Count,
-  needs: List<Need>,          // In the dossier's order.
-  attendees: List<Attendee>,  // Those who come to any round, in the dossier's order.
+  open_features: List<OpenFeature>,  // In the dossier's order.
+  attendees: List<Attendee>,         // Those who come to any round, in the dossier's order.
   prospects: Prospects,
 }
 
-// For a sender and a receiver, their prospect for each need, or none if they can't test it.
+// For a sender and a receiver, their prospect for each open feature that they can test.
 type Prospects = Map<(Text, Text), List<Prospect?>>
 
 // A test that a pair could run. It's reversed if the one who's listed later sends.
-data Offer { need: Int, rank: Rank, is_reversed: Bool, worth: Worth, prospect: Prospect }
+data Offer { feature_index: Int, rank: Rank, is_reversed: Bool, worth: Worth, prospect: Prospect }
 
 // The meeting that a pair would have, if it were booked next. `one` is listed before `other`.
 type Bid { one: Attendee, other: Attendee, offers: List<Offer> }
 
-// `shortfalls` are the gaps that can't be closed. `newest` has each active pair's newest result for
-// each feature, even if it was discarded.
+// `shortfalls` are the gaps that can't be closed.
 pub fn draw_up(
   dossier: Dossier,
   event: Event,
   family_of: Map<Text, Text>,
   findings: Map<Text, Finding>,
   shortfalls: [Shortfall],
-  newest: [Test],
+  newest_results: [Test],
 ) -> List<BookedRound> {
   proved require promises.states_criteria(dossier, findings)
   claim promises.fits_event(dossier, family_of, event, result)
   claim promises.respects_ranks(dossier, family_of, findings, shortfalls, promises.bookings(result))
 
   rank_of = ranks.by_feature(dossier, findings, shortfalls)
-  needs = findings.filter_map((feature, finding) => if Gap.of(finding).is_open() {
-    Need { feature, rank: rank_of[feature] }
+  open_features = findings.filter_map((feature, finding) => if Gap.of(finding).is_open() {
+    OpenFeature { name: feature, rank: rank_of[feature] }
   } else {
     none
   })
@@ -65,12 +64,12 @@ pub fn draw_up(
   planner = Planner {
     tests_per_meeting: event.tests_per_meeting,
     attendees: names.map(name => Attendee { name, family: family_of[name] }),
-    prospects: prospects_among(names, needs, dossier, family_of, newest),
-    needs,
+    prospects: prospects_among(names, open_features, dossier, family_of, newest_results),
+    open_features,
   }
 
-  // Each need's gap, supposing that every test booked so far passes.
-  var remaining = planner.needs.map(need => Gap.of(findings[need.feature]))
+  // Each feature's gap, supposing that every test booked so far passes.
+  var remaining = planner.open_features.map(open => Gap.of(findings[open.name]))
   var rounds = List<BookedRound>()
   spec start = remaining
   for at, round in event.rounds {
@@ -108,40 +107,42 @@ pub fn draw_up(
 
 fn prospects_among(
   names: [Text],
-  needs: [Need],
+  open_features: [OpenFeature],
   dossier: Dossier,
   family_of: Map<Text, Text>,
-  newest: [Test],
+  newest_results: [Test],
 ) -> Prospects {
-  claim are_runnable(result, needs, dossier, family_of)
-  claim every at, need in needs {
-    are_all_foreseen(result, names, at, need.feature, dossier, family_of)
+  claim are_runnable(result, open_features, dossier, family_of)
+  claim every at, open in open_features {
+    are_all_foreseen(result, names, at, open.name, dossier, family_of)
   }
 
   var found: Prospects = Map()
   for at, sender in names {
-    invariant has_rows(found, names[..at], names, needs.size)
+    invariant has_rows(found, names[..at], names, open_features.size)
 
-    for receiver in names { found[(sender, receiver)] = List.filled(needs.size, none) }
+    for receiver in names {
+      found[(sender, receiver)] = List.filled(open_features.size, none)
+    }
   }
 
-  var results = newest.group_by(test => test.feature)
-  for at, need in needs {
+  var newest_by_feature = newest_results.group_by(test => test.feature)
+  for at, open in open_features {
     // The prover can find these invariants itself, but only after a long search.
-    invariant are_runnable(found, needs, dossier, family_of)
-    invariant has_rows(found, names, names, needs.size)
+    invariant are_runnable(found, open_features, dossier, family_of)
+    invariant has_rows(found, names, names, open_features.size)
     invariant every done in 0..at {
-      are_all_foreseen(found, names, done, needs[done].feature, dossier, family_of)
+      are_all_foreseen(found, names, done, open_features[done].name, dossier, family_of)
     }
 
-    tried = results.get_or_insert(need.feature, [])
-    candidates = gaps.candidates(dossier, family_of, need.feature, tried)
+    candidates =
+      gaps.candidates(dossier, family_of, open.name, newest_by_feature.get_or_insert(open.name, []))
     for index, candidate in candidates {
       // As above.
-      invariant are_runnable(found, needs, dossier, family_of)
-      invariant has_rows(found, names, names, needs.size)
+      invariant are_runnable(found, open_features, dossier, family_of)
+      invariant has_rows(found, names, names, open_features.size)
       invariant every done in 0..at {
-        are_all_foreseen(found, names, done, needs[done].feature, dossier, family_of)
+        are_all_foreseen(found, names, done, open_features[done].name, dossier, family_of)
       }
 
       invariant every sender in names {
@@ -164,7 +165,7 @@ fn prospects_among(
 
 // Books one round's meetings.
 fn Planner.fill(self, present: [Text], edit remaining: [Gap]) -> List<Meeting> {
-  proved require remaining.size == @needs.size
+  proved require remaining.size == @open_features.size
   claim @proceeds(old remaining, tests_of(result), remaining)
   claim promises.books_nobody_twice(result)
   claim every meeting in result { @allows(meeting) and promises.is_attended(meeting, present) }
@@ -262,9 +263,21 @@ fn Planner.best_offers(self, one: Attendee, other: Attendee, remaining: [Gap]) -
 }
 
 // None if the test can't be run, or is worth nothing.
-fn Planner.offer(self, need: Int, is_reversed: Bool, prospect: Prospect?, worth: Worth) -> Offer? {
+fn Planner.offer(
+  self,
+  feature_index: Int,
+  is_reversed: Bool,
+  prospect: Prospect?,
+  worth: Worth,
+) -> Offer? {
   if worth.count() == 0 { return none }
-  Offer { need, rank: @needs[need].rank, is_reversed, worth, prospect: try prospect }
+  Offer {
+    feature_index,
+    rank: @open_features[feature_index].rank,
+    is_reversed,
+    worth,
+    prospect: try prospect,
+  }
 }
 
 // The least is the best.
@@ -272,7 +285,9 @@ fn Offer.order(self) -> (Int, Int, Int) { (Int(@rank), -@worth.count(), Int(@pro
 
 fn Planner.book(self, bid: Bid, edit remaining: [Gap]) -> Meeting {
   proved require @is_fair(bid), @is_ranked(remaining, bid.one, bid.other, bid.offers)
-  proved require @attendees.has(bid.one), @attendees.has(bid.other), remaining.size == @needs.size
+  proved require @attendees.has(bid.one),
+    @attendees.has(bid.other),
+    remaining.size == @open_features.size
   claim @proceeds(old remaining, result.tests, remaining)
   claim @allows(result)
   claim every test in result.tests { is_between(test, bid.one.name, bid.other.name) }
@@ -285,9 +300,9 @@ fn Planner.book(self, bid: Bid, edit remaining: [Gap]) -> Meeting {
     proof @is_spent_at(old remaining, remaining, bid.one, bid.other, bid.offers, at)
     sender = if offer.is_reversed { bid.other } else { bid.one }
     receiver = if offer.is_reversed { bid.one } else { bid.other }
-    remaining[offer.need].fill(sender.family, receiver.family)
+    remaining[offer.feature_index].fill(sender.family, receiver.family)
     tests.push(Booking {
-      feature: @needs[offer.need].feature,
+      feature: @open_features[offer.feature_index].name,
       sender: sender.name,
       receiver: receiver.name,
       prospect: offer.prospect,

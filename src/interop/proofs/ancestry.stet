@@ -140,47 +140,53 @@ proof fn rises_within(
   }
 }
 
-// An active implementation ends at the same rank as all that it descends from, each of which is
-// listed.
-proof fn ranks_agree(dossier: Dossier, links: [Link], ranks: Levels, name: Text, ancestor: Text) {
+// An active implementation ends at the same seniority as all that it descends from, each of which
+// is listed.
+proof fn seniorities_agree(
+  dossier: Dossier,
+  links: [Link],
+  seniority: Levels,
+  name: Text,
+  ancestor: Text,
+) {
   require promises.is_valid(dossier), has_all_kin(dossier, links)
-  require every link in links { ranks.of(link.from) <= ranks.of(link.to) }
+  require every link in links { seniority.of(link.from) <= seniority.of(link.to) }
   require is_active(dossier, name), descends_from(dossier, name, ancestor)
-  claim ranks.of(name) == ranks.of(ancestor)
+  claim seniority.of(name) == seniority.of(ancestor)
   claim dossier.implementations.has(ancestor) or dossier.codebases.has(ancestor)
 
   prove every steps: Steps {
     if descends_within(dossier, name, ancestor, steps.count) {
-      ranks.of(name) == ranks.of(ancestor)
+      seniority.of(name) == seniority.of(ancestor)
         and (dossier.implementations.has(ancestor) or dossier.codebases.has(ancestor))
     }
   } by {
-    agree_within(dossier, links, ranks, name, ancestor, steps.count)
+    agree_within(dossier, links, seniority, name, ancestor, steps.count)
   }
 }
 
 proof fn agree_within(
   dossier: Dossier,
   links: [Link],
-  ranks: Levels,
+  seniority: Levels,
   name: Text,
   ancestor: Text,
   steps: Int,
 ) {
   require has_all_kin(dossier, links)
-  require every link in links { ranks.of(link.from) <= ranks.of(link.to) }
+  require every link in links { seniority.of(link.from) <= seniority.of(link.to) }
   require is_active(dossier, name), descends_within(dossier, name, ancestor, steps)
-  claim ranks.of(name) == ranks.of(ancestor)
+  claim seniority.of(name) == seniority.of(ancestor)
   decreases steps
 
   prove every child: Text {
     if steps > 0
         and is_child(dossier, child, ancestor)
         and descends_within(dossier, name, child, steps - 1) {
-      ranks.of(name) == ranks.of(ancestor)
+      seniority.of(name) == seniority.of(ancestor)
     }
   } by {
-    agree_within(dossier, links, ranks, name, child, steps - 1)
+    agree_within(dossier, links, seniority, name, child, steps - 1)
   }
 }
 
@@ -242,24 +248,24 @@ proof fn parent_is_tied(dossier: Dossier, child: Text, parent: Text) {
   }
 }
 
-// A name is tied to the one whose rank it took.
+// A name is tied to the one whose seniority it took.
 proof fn traces_to_root(
   dossier: Dossier,
   start: Levels,
   links: [Link],
   root: Text,
   name: Text,
-  rank: Int,
+  seniority: Int,
 ) {
   require every link in links { are_kin(dossier, link.from, link.to) }
-  require every other: Text { start.of(other) != rank or other == root }
-  require comes_from(start, links, name, rank)
+  require every other: Text { start.of(other) != seniority or other == root }
+  require comes_from(start, links, name, seniority)
   claim is_tied(dossier, root, name)
 
   prove every steps: Steps {
-    if comes_within(start, links, name, rank, steps.count) { is_tied(dossier, root, name) }
+    if comes_within(start, links, name, seniority, steps.count) { is_tied(dossier, root, name) }
   } by {
-    tied_within(dossier, start, links, root, name, rank, steps.count)
+    tied_within(dossier, start, links, root, name, seniority, steps.count)
   }
 }
 
@@ -269,21 +275,23 @@ proof fn tied_within(
   links: [Link],
   root: Text,
   name: Text,
-  rank: Int,
+  seniority: Int,
   steps: Int,
 ) {
   require every link in links { are_kin(dossier, link.from, link.to) }
-  require every other: Text { start.of(other) != rank or other == root }
-  require comes_within(start, links, name, rank, steps)
+  require every other: Text { start.of(other) != seniority or other == root }
+  require comes_within(start, links, name, seniority, steps)
   claim is_tied(dossier, root, name)
   decreases steps
 
   prove every link in links {
-    if steps > 0 and link.to == name and comes_within(start, links, link.from, rank, steps - 1) {
+    if steps > 0
+        and link.to == name
+        and comes_within(start, links, link.from, seniority, steps - 1) {
       is_tied(dossier, root, name)
     }
   } by {
-    tied_within(dossier, start, links, root, link.from, rank, steps - 1)
+    tied_within(dossier, start, links, root, link.from, seniority, steps - 1)
 
     // The link may lead up or down.
     if inherits(dossier, link.from, name) {

@@ -8,7 +8,7 @@ spec fn parties(one: Attendee, other: Attendee, is_reversed: Bool) -> (Attendee,
   if is_reversed { (other, one) } else { (one, other) }
 }
 
-// Booking this offer would leave the test of its need in this direction worth nothing.
+// Booking this offer would leave the test of its feature in this direction worth nothing.
 spec fn settles(offer: Offer, gap: Gap, one: Attendee, other: Attendee, is_reversed: Bool) -> Bool {
   (sender, receiver) = parties(one, other, is_reversed)
   worth = gap.worth(sender.family, receiver.family)
@@ -19,41 +19,44 @@ spec fn settles(offer: Offer, gap: Gap, one: Attendee, other: Attendee, is_rever
 spec fn Planner.is_useful(
   self,
   remaining: [Gap],
-  need: Int,
+  feature_index: Int,
   sender: Attendee,
   receiver: Attendee,
 ) -> Bool {
-  0 <= need < remaining.size
-    and has_prospect(@prospects, need, sender.name, receiver.name)
-    and remaining[need].worth(sender.family, receiver.family).count() > 0
+  0 <= feature_index < remaining.size
+    and has_prospect(@prospects, feature_index, sender.name, receiver.name)
+    and remaining[feature_index].worth(sender.family, receiver.family).count() > 0
 }
 
-// These offers would leave the pair no useful test of the need.
+// These offers would leave the pair no useful test of the feature.
 spec fn Planner.covers(
   self,
   remaining: [Gap],
-  need: Int,
+  feature_index: Int,
   one: Attendee,
   other: Attendee,
   offers: [Offer],
 ) -> Bool {
-  (if @is_useful(remaining, need, one, other) {
+  (if @is_useful(remaining, feature_index, one, other) {
     any offer in offers {
-      offer.need == need and settles(offer, remaining[need], one, other, false)
+      offer.feature_index == feature_index
+        and settles(offer, remaining[feature_index], one, other, false)
     }
   })
-    and if @is_useful(remaining, need, other, one) {
+    and if @is_useful(remaining, feature_index, other, one) {
       any offer in offers {
-        offer.need == need and settles(offer, remaining[need], one, other, true)
+        offer.feature_index == feature_index
+          and settles(offer, remaining[feature_index], one, other, true)
       }
     }
 }
 
 spec fn Planner.has_its_rank(self, offer: Offer) -> Bool {
-  0 <= offer.need < @needs.size and offer.rank == @needs[offer.need].rank
+  0 <= offer.feature_index < @open_features.size
+    and offer.rank == @open_features[offer.feature_index].rank
 }
 
-// Each offer follows others that cover all the needs of a higher rank.
+// Each offer follows others that cover all the features of a higher rank.
 spec fn Planner.is_ranked(
   self,
   remaining: [Gap],
@@ -63,8 +66,8 @@ spec fn Planner.is_ranked(
 ) -> Bool {
   opaque
   every at, offer in offers {
-    @has_its_rank(offer) and every higher, need in @needs {
-      if Int(need.rank) < Int(offer.rank) { @covers(remaining, higher, one, other, offers[..at]) }
+    @has_its_rank(offer) and every higher, open in @open_features {
+      if Int(open.rank) < Int(offer.rank) { @covers(remaining, higher, one, other, offers[..at]) }
     }
   }
 }
@@ -79,7 +82,10 @@ proof fn Planner.sorting_ranks(
 ) {
   require 0 <= count <= offers.size
   require every offer in offers { @has_its_rank(offer) }
-  require every need in 0..remaining.size { @covers(remaining, need, one, other, offers) }
+  require every feature_index in 0..remaining.size {
+    @covers(remaining, feature_index, one, other, offers)
+  }
+
   require every at, offer in offers {
     every earlier in 0..at { Int(offers[earlier].rank) <= Int(offer.rank) }
   }
@@ -95,8 +101,8 @@ spec fn Planner.is_spent(
   one: Attendee,
   other: Attendee,
 ) -> Bool {
-  every higher, need in @needs {
-    if Int(need.rank) < Int(rank) {
+  every higher, open in @open_features {
+    if Int(open.rank) < Int(rank) {
       not @is_useful(remaining, higher, one, other)
         and not @is_useful(remaining, higher, other, one)
     }
@@ -105,13 +111,13 @@ spec fn Planner.is_spent(
 
 spec fn Planner.is_due(self, remaining: [Gap], test: Booking) -> Bool {
   opaque
-  any need in @needs {
+  any open in @open_features {
     any sender in @attendees {
       any receiver in @attendees {
-        need.feature == test.feature
+        open.name == test.feature
           and sender.name == test.sender
           and receiver.name == test.receiver
-          and @is_spent(remaining, need.rank, sender, receiver)
+          and @is_spent(remaining, open.rank, sender, receiver)
       }
     }
   }
@@ -145,10 +151,12 @@ spec fn Planner.narrows(
 
 spec fn Planner.leads_to(self, was: [Gap], tests: [Booking], now: [Gap]) -> Bool {
   opaque
-  was.size == @needs.size and now.size == @needs.size and every at, need in @needs {
-    @narrows(was[at], tests, now[at], need.feature, :sending)
-      and @narrows(was[at], tests, now[at], need.feature, :receiving)
-  }
+  was.size == @open_features.size
+    and now.size == @open_features.size
+    and every at, open in @open_features {
+      @narrows(was[at], tests, now[at], open.name, :sending)
+        and @narrows(was[at], tests, now[at], open.name, :receiving)
+    }
 }
 
 spec fn Planner.is_due_after(self, was: [Gap], earlier: [Booking], test: Booking) -> Bool {
@@ -216,12 +224,12 @@ spec fn are_settled(
       is_no_wider(gap.senders, was[at].senders) and is_no_wider(gap.receivers, was[at].receivers)
     })
     and every offer in offers {
-      0 <= offer.need < now.size
-        and (if settles(offer, was[offer.need], one, other, false) {
-          now[offer.need].worth(one.family, other.family).count() == 0
+      0 <= offer.feature_index < now.size
+        and (if settles(offer, was[offer.feature_index], one, other, false) {
+          now[offer.feature_index].worth(one.family, other.family).count() == 0
         })
-        and if settles(offer, was[offer.need], one, other, true) {
-          now[offer.need].worth(other.family, one.family).count() == 0
+        and if settles(offer, was[offer.feature_index], one, other, true) {
+          now[offer.feature_index].worth(other.family, one.family).count() == 0
         }
     }
 }
@@ -240,7 +248,7 @@ proof fn Planner.is_spent_at(
   claim @has_its_rank(offers[at]) and @is_spent(now, offers[at].rank, one, other)
 }
 
-// The planner's needs, attendees and prospects are true to the dossier, and leave nothing out.
+// The planner's features, attendees and prospects are true to the dossier, and leave nothing out.
 spec fn Planner.is_true_to(
   self,
   dossier: Dossier,
@@ -249,18 +257,18 @@ spec fn Planner.is_true_to(
   shortfalls: [Shortfall],
   start: [Gap],
 ) -> Bool {
-  start.size == @needs.size
+  start.size == @open_features.size
     and (every attendee in @attendees { family_of.get(attendee.name) == attendee.family })
     and (every name, finding in findings {
-      finding.support.meets(finding.quorum) or any need in @needs { need.feature == name }
+      finding.support.meets(finding.quorum) or any open in @open_features { open.name == name }
     })
-    and every at, need in @needs {
-      findings.has(need.feature)
-        and is_gap_of(start[at], findings[need.feature])
-        and Int(need.rank) == promises.rank_of(dossier, shortfalls, need.feature)
+    and every at, open in @open_features {
+      findings.has(open.name)
+        and is_gap_of(start[at], findings[open.name])
+        and Int(open.rank) == promises.rank_of(dossier, shortfalls, open.name)
         and every sender in @attendees {
           every receiver in @attendees {
-            if promises.can_test(dossier, family_of, need.feature, sender.name, receiver.name) {
+            if promises.can_test(dossier, family_of, open.name, sender.name, receiver.name) {
               has_prospect(@prospects, at, sender.name, receiver.name)
             }
           }
@@ -313,8 +321,8 @@ proof fn Planner.is_worthless(
   require @is_true_to(dossier, family_of, findings, shortfalls, start)
   require @leads_to(start, booked, then), findings.has(name)
   require @attendees.has(sender), @attendees.has(receiver)
-  require every at, need in @needs {
-    need.feature != name or not @is_useful(then, at, sender, receiver)
+  require every at, open in @open_features {
+    open.name != name or not @is_useful(then, at, sender, receiver)
   }
 
   claim not promises.is_worth_running(
@@ -329,7 +337,7 @@ proof fn Planner.is_worthless(
 
   finding = findings[name]
   if promises.can_test(dossier, family_of, name, sender.name, receiver.name) {
-    if @needs.find_where(need => need.feature == name) is some(at) {
+    if @open_features.find_where(open => open.name == name) is some(at) {
       no_use_beyond(
         family_of,
         booked,
@@ -399,12 +407,12 @@ proof fn Planner.respects_ranks(
     }
   } by {
     prove every then: List<Gap> {
-      every need in @needs {
+      every open in @open_features {
         every one in @attendees {
           every other in @attendees {
             if @leads_to(start, booked[..at], then)
-                and need.feature == test.feature
-                and @is_spent(then, need.rank, one, other) {
+                and open.name == test.feature
+                and @is_spent(then, open.rank, one, other) {
               not promises.is_worth_running(
                 dossier,
                 family_of,

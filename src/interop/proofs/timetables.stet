@@ -2,21 +2,28 @@
 
 part of timetables
 
-spec fn has_prospect(prospects: Prospects, need: Int, sender: Text, receiver: Text) -> Bool {
-  prospects.get((sender, receiver)) is some(row) and 0 <= need < row.size and row[need] is not none
+spec fn has_prospect(
+  prospects: Prospects,
+  feature_index: Int,
+  sender: Text,
+  receiver: Text,
+) -> Bool {
+  prospects.get((sender, receiver)) is some(row)
+    and 0 <= feature_index < row.size
+    and row[feature_index] is not none
 }
 
 // A pair only has a prospect for a test that it can run.
 spec fn are_runnable(
   prospects: Prospects,
-  needs: [Need],
+  open_features: [OpenFeature],
   dossier: Dossier,
   family_of: Map<Text, Text>,
 ) -> Bool {
   every pair, row in prospects {
-    every at, need in needs {
+    every at, open in open_features {
       if at < row.size and row[at] is not none {
-        promises.can_test(dossier, family_of, need.feature, pair.0, pair.1)
+        promises.can_test(dossier, family_of, open.name, pair.0, pair.1)
       }
     }
   }
@@ -24,9 +31,9 @@ spec fn are_runnable(
 
 spec fn Planner.can_run(self, offer: Offer, one: Attendee, other: Attendee) -> Bool {
   if offer.is_reversed {
-    has_prospect(@prospects, offer.need, other.name, one.name)
+    has_prospect(@prospects, offer.feature_index, other.name, one.name)
   } else {
-    has_prospect(@prospects, offer.need, one.name, other.name)
+    has_prospect(@prospects, offer.feature_index, one.name, other.name)
   }
 }
 
@@ -40,8 +47,8 @@ spec fn is_between(test: Booking, one: Text, other: Text) -> Bool {
 }
 
 spec fn Planner.foresees(self, test: Booking) -> Bool {
-  any at, need in @needs {
-    need.feature == test.feature and has_prospect(@prospects, at, test.sender, test.receiver)
+  any at, open in @open_features {
+    open.name == test.feature and has_prospect(@prospects, at, test.sender, test.receiver)
   }
 }
 
@@ -51,11 +58,11 @@ spec fn Planner.allows(self, meeting: Meeting) -> Bool {
   }
 }
 
-// Each pair of these has a prospect for each test of the need that it can run.
+// Each pair of these has a prospect for each test of the feature that it can run.
 spec fn are_all_foreseen(
   prospects: Prospects,
   names: [Text],
-  need: Int,
+  feature_index: Int,
   feature: Text,
   dossier: Dossier,
   family_of: Map<Text, Text>,
@@ -63,7 +70,7 @@ spec fn are_all_foreseen(
   every sender in names {
     every receiver in names {
       if promises.can_test(dossier, family_of, feature, sender, receiver) {
-        has_prospect(prospects, need, sender, receiver)
+        has_prospect(prospects, feature_index, sender, receiver)
       }
     }
   }
