@@ -1,5 +1,7 @@
 // What the chair supplies, and the check that it can be reviewed.
 
+part proofs/dossier
+
 import json { Json }
 import ./numbering
 import ./promises
@@ -137,12 +139,6 @@ fn Dossier.check_revisions(self) -> Set<Text> fails Problem {
   }
 
   names
-}
-
-spec fn are_names_of(names: Set<Text>, revisions: [Revision]) -> Bool {
-  (every revision in revisions { names.has(revision.name) }) and every name in names {
-    any revision in revisions { revision.name == name }
-  }
 }
 
 fn Dossier.check_implementations(self) fails Problem {

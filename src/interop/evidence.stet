@@ -1,5 +1,7 @@
 // Decides which tests count.
 
+part proofs/evidence
+
 import ./dossier { Dossier, Revision, Test }
 import ./levels { Levels }
 import ./needs
@@ -125,13 +127,6 @@ fn History.of(dossier: Dossier) -> History {
   History { positions: positions(dossier.revisions), own_change, needed_change }
 }
 
-spec fn History.places_revisions(self, dossier: Dossier) -> Bool {
-  every name: Text {
-    (@positions.get(name) else -1) == place_of(dossier, name)
-      and (@positions.has(name) == (place_of(dossier, name) >= 0))
-  }
-}
-
 fn positions(revisions: [Revision]) -> Map<Text, Int> {
   claim every name: Text {
     result.get(name) == revisions.find_where(listed => listed.name == name)
@@ -150,17 +145,6 @@ fn last_changes(revisions: [Revision]) -> Levels {
   for position, revision in revisions { changed.raise_all(revision.changes, position) }
 
   changed
-}
-
-spec fn are_last_changes(changed: Levels, revisions: [Revision]) -> Bool {
-  (every at, revision in revisions {
-    every feature in revision.changes { changed.of(feature) >= at }
-  })
-    and every feature: Text {
-      changed.of(feature) == 0
-        or 0 < changed.of(feature) < revisions.size
-          and revisions[changed.of(feature)].changes.has(feature)
-    }
 }
 
 // What a test is about. Only one result for each subject counts.
@@ -185,16 +169,4 @@ fn find_newest(dossier: Dossier, history: History) -> Map<Subject, Int> {
   }
 
   newest_indexes
-}
-
-// They're the newest of the first `count` tests.
-spec fn are_newest(dossier: Dossier, newest_indexes: Map<Subject, Int>, count: Int) -> Bool {
-  count <= dossier.tests.size
-    and (every key, best in newest_indexes {
-      0 <= best < count and subject(dossier.tests[best]) == key
-    })
-    and every index in 0..count {
-      newest_indexes.get(subject(dossier.tests[index])) is some(best)
-        and (best == index or is_newer(dossier, best, index))
-    }
 }

@@ -1,6 +1,8 @@
 // Carries numbers along the links of a graph, which may have cycles. Ancestry and dependencies
 // both come down to this: whatever is true at one end of a link has to reach the other.
 
+part proofs/levels
+
 import ./promises { Steps }
 
 // A number for each name. It's 0 for a name that was never raised.
@@ -76,37 +78,4 @@ fn successors_by_name(links: [Link]) -> Map<Text, List<Text>> {
   var successors = Map<Text, List<Text>>()
   for link in links { successors.get_or_insert(link.from, []).push(link.to) }
   successors
-}
-
-// The level is one that the name started with, or that links lead to it from another that did.
-pub spec fn comes_from(start: Levels, links: [Link], name: Text, level: Int) -> Bool {
-  opaque
-  any steps: Steps { comes_within(start, links, name, level, steps.count) }
-}
-
-pub spec fn comes_within(start: Levels, links: [Link], name: Text, level: Int, steps: Int) -> Bool {
-  decreases max(steps, 0)
-
-  start.of(name) == level
-    or steps > 0 and any link in links {
-      link.to == name and comes_within(start, links, link.from, level, steps - 1)
-    }
-}
-
-proof fn follows(start: Levels, links: [Link], link: Link, level: Int) {
-  require links.has(link), comes_from(start, links, link.from, level)
-  claim comes_from(start, links, link.to, level)
-
-  prove every steps: Steps {
-    if comes_within(start, links, link.from, level, steps.count) {
-      comes_from(start, links, link.to, level)
-    }
-  } by {
-    arrives(start, links, link.to, level, Steps { count: max(steps.count, 0) + 1 })
-  }
-}
-
-proof fn arrives(start: Levels, links: [Link], name: Text, level: Int, steps: Steps) {
-  require comes_within(start, links, name, level, steps.count)
-  claim comes_from(start, links, name, level)
 }

@@ -36,32 +36,6 @@ pub fn spread_to_needs(edit marks: Levels, dossier: Dossier) {
   }
 }
 
-pub spec fn rises_to_dependents(dossier: Dossier, marks: Levels) -> Bool {
-  every name, feature in dossier.features {
-    every need in feature.needs { marks.of(need) <= marks.of(name) }
-  }
-}
-
-pub spec fn rises_to_needs(dossier: Dossier, marks: Levels) -> Bool {
-  every name, feature in dossier.features {
-    every need in feature.needs { marks.of(name) <= marks.of(need) }
-  }
-}
-
-pub spec fn comes_from_need(dossier: Dossier, start: Levels, name: Text, level: Int) -> Bool {
-  any need: Text { depends_on(dossier, name, need) and start.of(need) == level }
-}
-
-pub spec fn comes_from_dependent(dossier: Dossier, start: Levels, name: Text, level: Int) -> Bool {
-  any dependent: Text {
-    depends_on(dossier, dependent, name) and start.of(dependent) == level
-  }
-}
-
-spec fn needs_directly(dossier: Dossier, feature: Text, need: Text) -> Bool {
-  dossier.features.has(feature) and dossier.features[feature].needs.has(need)
-}
-
 // A link from each feature to each one that needs it.
 fn links_to_dependents(dossier: Dossier) -> List<Link> {
   claim every name, feature in dossier.features {

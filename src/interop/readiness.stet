@@ -1,5 +1,7 @@
 // Checks each feature against the group's criteria.
 
+part proofs/readiness
+
 import ./dossier { Dossier, Quorum, Test }
 import ./levels { Levels }
 import ./needs
@@ -102,12 +104,6 @@ fn awaited(feature: Text, listed: [Text], unready: Levels) -> List<Text> {
   Set.of(listed.filter(need => need != feature and unready.is_marked(need))).keys()
 }
 
-spec fn are_awaited(names: [Text], feature: Text, listed: [Text], unready: Levels) -> Bool {
-  promises.has_no_repeats(names) and every need: Text {
-    names.has(need) == (listed.has(need) and need != feature and unready.is_marked(need))
-  }
-}
-
 fn tally(dossier: Dossier, family_of: Map<Text, Text>, current: [Test]) -> Map<Text, Support> {
   claim every name, support in result { promises.is_earned(support, name, current, family_of) }
   claim every name: Text { result.has(name) == dossier.features.has(name) }
@@ -122,15 +118,6 @@ fn tally(dossier: Dossier, family_of: Map<Text, Text>, current: [Test]) -> Map<T
   }
 
   supports
-}
-
-spec fn is_tallied(supports: Map<Text, Support>, test: Test, family_of: Map<Text, Text>) -> Bool {
-  supports.has(test.feature)
-    and if test.outcome == :passed {
-      promises.is_credited(supports[test.feature], test, family_of)
-    } else {
-      supports[test.feature].failures.has(test)
-    }
 }
 
 fn essential_features(dossier: Dossier) -> Levels {
@@ -164,19 +151,6 @@ fn essential_features(dossier: Dossier) -> Levels {
   }
 
   essential
-}
-
-proof fn reaches_essential(dossier: Dossier, marks: Levels, name: Text) {
-  require needs.rises_to_needs(dossier, marks)
-  require every other, feature in dossier.features { feature.is_optional or marks.is_marked(other) }
-  require promises.is_essential(dossier, name)
-  claim marks.is_marked(name)
-
-  prove every other, _ in dossier.features {
-    if promises.depends_on(dossier, other, name) { marks.of(other) <= marks.of(name) }
-  } by {
-    needs.needs_are_higher(dossier, marks, other, name)
-  }
 }
 
 fn unready_features(dossier: Dossier, supports: Map<Text, Support>, essential: Levels) -> Levels {

@@ -1,6 +1,33 @@
-// Lemmas on chains of dependencies. Each is an induction on a chain's length.
+// The terms in which needs.stet's claims are stated, and lemmas on chains of dependencies. Each
+// lemma is an induction on a chain's length.
 
 part of needs
+
+pub spec fn rises_to_dependents(dossier: Dossier, marks: Levels) -> Bool {
+  every name, feature in dossier.features {
+    every need in feature.needs { marks.of(need) <= marks.of(name) }
+  }
+}
+
+pub spec fn rises_to_needs(dossier: Dossier, marks: Levels) -> Bool {
+  every name, feature in dossier.features {
+    every need in feature.needs { marks.of(name) <= marks.of(need) }
+  }
+}
+
+pub spec fn comes_from_need(dossier: Dossier, start: Levels, name: Text, level: Int) -> Bool {
+  any need: Text { depends_on(dossier, name, need) and start.of(need) == level }
+}
+
+pub spec fn comes_from_dependent(dossier: Dossier, start: Levels, name: Text, level: Int) -> Bool {
+  any dependent: Text {
+    depends_on(dossier, dependent, name) and start.of(dependent) == level
+  }
+}
+
+spec fn needs_directly(dossier: Dossier, feature: Text, need: Text) -> Bool {
+  dossier.features.has(feature) and dossier.features[feature].needs.has(need)
+}
 
 proof fn chain_depends(dossier: Dossier, feature: Text, other: Text, steps: Steps) {
   require depends_within(dossier, feature, other, steps.count)
