@@ -4,10 +4,9 @@ import ./ancestry
 import ./cuts { Cut }
 import ./dossier { Dossier, Test }
 import ./evidence
-import ./gaps { Gap }
-import ./plans { Shortfall }
+import ./gaps { Gap, Shortfall }
 import ./promises
-import ./readiness { Finding }
+import ./readiness
 import ./timetables { BookedRound }
 
 pub data Forecast {
@@ -24,7 +23,7 @@ pub fn Forecast.of(next: Dossier) -> Forecast {
   findings = readiness.findings(next, families, evidence.sift(next, families).current)
   Forecast {
     is_ready: findings.all((_, finding) => finding.is_ready),
-    shortfalls: shortfalls(findings),
+    shortfalls: findings.filter_map((feature, finding) => Gap.of(finding).shortfall(feature)),
     cut: cuts.propose(findings),
   }
 }
@@ -46,24 +45,6 @@ pub fn with_passes(dossier: Dossier, rounds: [BookedRound]) -> Dossier {
   })
 
   Dossier { ..dossier, tests: dossier.tests + passes }
-}
-
-fn shortfalls(findings: Map<Text, Finding>) -> List<Shortfall> {
-  claim promises.states_lacks(result, findings)
-
-  var found = List<Shortfall>()
-  for feature, finding in findings {
-    gap = Gap.of(finding)
-    if gap.is_open() {
-      found.push(Shortfall {
-        feature,
-        senders: gap.senders.missing,
-        receivers: gap.receivers.missing,
-      })
-    }
-  }
-
-  found
 }
 
 pub spec fn are_listed(dossier: Dossier, rounds: [BookedRound]) -> Bool {

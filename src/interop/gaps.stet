@@ -31,6 +31,15 @@ pub fn Gap.of(finding: Finding) -> Gap {
 
 pub fn Gap.is_open(self) -> Bool { @senders.missing > 0 or @receivers.missing > 0 }
 
+// How many families a feature would still lack if all the proposed or booked tests passed.
+pub data Shortfall { feature: Text, senders: Int, receivers: Int }
+
+// What's still missing, as the report gives it, or none if the gap is closed.
+pub fn Gap.shortfall(self, feature: Text) -> Shortfall? {
+  if not @is_open() { return none }
+  Shortfall { feature, senders: @senders.missing, receivers: @receivers.missing }
+}
+
 // Which of a test's two roles would give its feature a family that it still needs.
 pub data Worth { adds_sender: Bool, adds_receiver: Bool }
 

@@ -45,7 +45,7 @@ pub type Cut = cuts.Cut
 pub type Plan = plans.Plan
 pub type Pairing = plans.Pairing
 pub type Prospect = gaps.Prospect
-pub type Shortfall = plans.Shortfall
+pub type Shortfall = gaps.Shortfall
 pub type Discarded = evidence.Discarded
 pub type Reason = evidence.Reason
 pub type BookedRound = timetables.BookedRound

@@ -3,7 +3,7 @@
 part proofs/plans
 
 import ./dossier { Dossier, Test }
-import ./gaps { Gap, Proposal, Prospect }
+import ./gaps { Gap, Proposal, Prospect, Shortfall }
 import ./promises { Role }
 import ./readiness { Finding }
 
@@ -15,11 +15,8 @@ pub data Plan {
 // A sender and a receiver, and what they should test at the revision under review.
 pub data Pairing { sender: Text, receiver: Text, features: Map<Text, Prospect> }
 
-// How many families a feature would still lack if all the proposed or booked tests passed.
-pub data Shortfall { feature: Text, senders: Int, receivers: Int }
-
-// The tests to propose for one feature, and how many families it would still lack in each role.
-data Remedy { proposals: List<Proposal>, senders: Int, receivers: Int }
+// The tests to propose for one feature, and what it would still lack if they passed.
+data Remedy { proposals: List<Proposal>, shortfall: Shortfall? }
 
 pub fn propose(
   dossier: Dossier,
@@ -35,7 +32,7 @@ pub fn propose(
   var remedies = Map<Text, Remedy>()
   for feature, finding in findings {
     invariant every done, remedy in remedies {
-      findings.has(done) and remedy.can_be_run(dossier, family_of, done)
+      findings.has(done) and remedy.is_for(done) and remedy.can_be_run(dossier, family_of, done)
     }
 
     invariant every done, remedy in remedies {
@@ -47,7 +44,11 @@ pub fn propose(
       Remedy.of(dossier, family_of, feature, finding, newest_by_feature.get_or_insert(feature, []))
   }
 
-  plan = Plan { pairings: pairings(remedies, findings), shortfalls: shortfalls(remedies) }
+  plan = Plan {
+    pairings: pairings(remedies, findings),
+    shortfalls: remedies.filter_map((_, remedy) => remedy.shortfall),
+  }
+
   prove every feature, finding in findings {
     promises.closes_gap(dossier, family_of, feature, :sending, finding, plan)
       and promises.closes_gap(dossier, family_of, feature, :receiving, finding, plan)
@@ -66,7 +67,7 @@ fn Remedy.of(
   finding: Finding,
   newest_results: [Test],
 ) -> Remedy {
-  claim result.can_be_run(dossier, family_of, feature)
+  claim result.is_for(feature) and result.can_be_run(dossier, family_of, feature)
   claim result.closes(dossier, family_of, feature, :sending, finding)
   claim result.closes(dossier, family_of, feature, :receiving, finding)
 
@@ -75,7 +76,7 @@ fn Remedy.of(
     proposals = gap.close(gaps.candidates(dossier, family_of, feature, newest_results))
   }
 
-  remedy = Remedy { proposals, senders: gap.senders.missing, receivers: gap.receivers.missing }
+  remedy = Remedy { proposals, shortfall: gap.shortfall(feature) }
   prove remedy.reaches(dossier, family_of, feature, :sending, finding, gap.senders.shown)
   prove remedy.reaches(dossier, family_of, feature, :receiving, finding, gap.receivers.shown)
   remedy
@@ -126,20 +127,6 @@ fn by_pair(remedies: Map<Text, Remedy>) -> ByPair {
 
       edit features = found.get_or_insert((proposal.sender, proposal.receiver), Map())
       features[feature] = proposal.prospect
-    }
-  }
-
-  found
-}
-
-fn shortfalls(remedies: Map<Text, Remedy>) -> List<Shortfall> {
-  claim every shortfall in result { is_true_to(shortfall, remedies) }
-  claim every feature, remedy in remedies { is_reported(result, feature, remedy) }
-
-  var found = List<Shortfall>()
-  for feature, remedy in remedies {
-    if remedy.senders > 0 or remedy.receivers > 0 {
-      found.push(Shortfall { feature, senders: remedy.senders, receivers: remedy.receivers })
     }
   }
 

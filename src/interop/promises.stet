@@ -15,7 +15,8 @@ part promises/forecasts
 
 import ./dossier { Dossier, Event, Quorum, Revision, Round, Test }
 import ./evidence { Discarded }
-import ./plans { Pairing, Plan, Shortfall }
+import ./gaps { Shortfall }
+import ./plans { Pairing, Plan }
 import ./readiness { Finding, Support }
 import ./timetables { BookedRound, Booking, Meeting }
 

@@ -1,9 +1,9 @@
 // Decides which features an event's time goes to first.
 
 import ./dossier { Dossier }
+import ./gaps { Shortfall }
 import ./levels { Levels }
 import ./needs
-import ./plans { Shortfall }
 import ./promises
 import ./readiness { Finding }
 

@@ -3,8 +3,7 @@
 part proofs/timetables, proofs/ranking
 
 import ./dossier { Count, Dossier, Event, Test }
-import ./gaps { Gap, Prospect, RoleGap, Worth }
-import ./plans { Shortfall }
+import ./gaps { Gap, Prospect, RoleGap, Shortfall, Worth }
 import ./promises { Role }
 import ./ranks { Rank }
 import ./readiness { Finding }

@@ -13,12 +13,17 @@ proof fn plan_closes(
 ) {
   require remedy.closes(dossier, family_of, feature, role, finding)
   require is_listed(plan.pairings, feature, remedy.proposals)
-  require promises.shortfall_of(plan, feature, role) == max(remedy.lacking(role), 0)
+  require promises.shortfall_of(plan, feature, role) == remedy.lacking(role)
   claim promises.closes_gap(dossier, family_of, feature, role, finding, plan)
 }
 
+spec fn Remedy.is_for(self, feature: Text) -> Bool {
+  if @shortfall is some(shortfall) { shortfall.feature == feature }
+}
+
 spec fn Remedy.lacking(self, role: Role) -> Int {
-  if role == :sending { @senders } else { @receivers }
+  shortfall = @shortfall else return 0
+  if role == :sending { shortfall.senders } else { shortfall.receivers }
 }
 
 spec fn Remedy.closes(
@@ -30,7 +35,7 @@ spec fn Remedy.closes(
   finding: Finding,
 ) -> Bool {
   opaque
-  @lacking(role) >= 0 and any reached: Set<Text> {
+  any reached: Set<Text> {
     @reaches(dossier, family_of, feature, role, finding, reached)
   }
 }
@@ -89,15 +94,4 @@ spec fn adds_nothing(found: ByPair, remedies: Map<Text, Remedy>) -> Bool {
   every pair, features in found {
     every feature, _ in features { proposes(remedies, feature, pair.0, pair.1) }
   }
-}
-
-spec fn is_true_to(shortfall: Shortfall, remedies: Map<Text, Remedy>) -> Bool {
-  remedies.get(shortfall.feature) is some(remedy)
-    and remedy.senders == shortfall.senders
-    and remedy.receivers == shortfall.receivers
-}
-
-spec fn is_reported(listed: [Shortfall], feature: Text, remedy: Remedy) -> Bool {
-  remedy.senders <= 0 and remedy.receivers <= 0
-    or any shortfall in listed { shortfall.feature == feature }
 }
