@@ -185,8 +185,7 @@ table prospect_of(last: Outcome?, has_sent: Bool, has_received: Bool) -> Prospec
   none          | _     | _     => :one_has_passed
 }
 
-// Narrows the gap as far as the candidates can, and returns the tests that do it. Trying the best
-// choice first is what makes them the fewest and the likeliest. The gap would close without it.
+// Narrows the gap as far as the candidates can, and returns the fewest, likeliest tests that do it.
 pub fn Gap.close(edit self, candidates: [Candidate]) -> List<Proposal> {
   claim are_among(result, candidates)
   claim @is_narrowed(old self, :sending, candidates, result)
@@ -194,8 +193,12 @@ pub fn Gap.close(edit self, candidates: [Candidate]) -> List<Proposal> {
   claim @wants_none(candidates)
 
   best = @best_choice(candidates).map(position => candidates[position])
-  first = @narrow(best)
-  first + @narrow(candidates)
+  chosen = @narrow(best)
+
+  // The best choice should leave nothing to add, but it comes from a flow search that's only
+  // tested. This sweep of every candidate is what proves that no wanted family is overlooked.
+  overlooked = @narrow(candidates)
+  chosen + overlooked
 }
 
 // Takes each candidate in turn that still adds a family.
