@@ -1,9 +1,9 @@
 // Books the meetings of an interop event: the best one first, again and again, with no look ahead.
 
-part proofs/timetables, proofs/ranking
+part planner, proofs/planner, proofs/timetables, proofs/ranking
 
-import ./dossier { Count, Dossier, Event, Test }
-import ./gaps { Gap, Prospect, RoleGap, Shortfall, Worth }
+import ./dossier { Count, Dossier, Event, Round, Test }
+import ./gaps { Candidate, Gap, Prospect, RoleGap, Shortfall, Worth }
 import ./promises { Role }
 import ./ranks { Rank }
 import ./readiness { Finding }
@@ -15,22 +15,6 @@ pub data Meeting { tests: List<Booking> }
 
 // A test to run at the revision under review.
 pub data Booking { feature: Text, sender: Text, receiver: Text, prospect: Prospect }
-
-// A feature that had a gap before the event.
-data OpenFeature { name: Text, rank: Rank }
-
-data Attendee { name: Text, family: Text }
-
-// What's known before the event, which bookings don't alter.
-type Planner {
-  tests_per_meeting: Count,
-  open_features: List<OpenFeature>,  // In the dossier's order.
-  attendees: List<Attendee>,         // Those who come to any round, in the dossier's order.
-  prospects: Prospects,
-}
-
-// For a sender and a receiver, their prospect for each open feature that they can test.
-type Prospects = Map<(Text, Text), List<Prospect?>>
 
 // A test that a pair could run. It's reversed if the one who's listed later sends.
 data Offer { feature_index: Int, rank: Rank, is_reversed: Bool, worth: Worth, prospect: Prospect }
@@ -51,123 +35,39 @@ pub fn draw_up(
   claim promises.fits_event(dossier, family_of, event, result)
   claim promises.respects_ranks(dossier, family_of, findings, shortfalls, promises.bookings(result))
 
-  rank_of = ranks.by_feature(dossier, findings, shortfalls)
-  open_features = findings.filter_map((feature, finding) => if Gap.of(finding).is_open() {
-    OpenFeature { name: feature, rank: rank_of[feature] }
-  } else {
-    none
-  })
+  planner = Planner.of(dossier, event, family_of, findings, shortfalls, newest_results)
+  booked = planner.book_event(event.rounds)
+  proof planner.respects_ranks(dossier, family_of, findings, shortfalls, promises.bookings(booked))
+  booked
+}
 
-  coming = Set.of(event.rounds.flat_map(round => round.present))
-  names = dossier.active_names().filter(name => coming.has(name))
-  planner = Planner {
-    tests_per_meeting: event.tests_per_meeting,
-    attendees: names.map(name => Attendee { name, family: family_of[name] }),
-    prospects: prospects_among(names, open_features, dossier, family_of, newest_results),
-    open_features,
-  }
+// Fills the rounds in order.
+fn Planner.book_event(self, rounds: [Round]) -> List<BookedRound> {
+  proved require @starting_gaps.size == @open_features.size
+  claim @allows_rounds(rounds, result)
+  claim @were_due(@starting_gaps, promises.bookings(result))
 
-  // Each feature's gap, supposing that every test booked so far passes.
-  var remaining = planner.open_features.map(open => Gap.of(findings[open.name]))
-  var rounds = List<BookedRound>()
-  spec start = remaining
-  for at, round in event.rounds {
-    invariant rounds.size == at
-    invariant planner.proceeds(start, promises.bookings(rounds), remaining)
+  // Each open feature's gap, supposing that every test booked so far passes.
+  var remaining = copy @starting_gaps
+  var booked = List<BookedRound>()
+  for at, round in rounds {
+    invariant @allows_rounds(rounds[..at], booked)
+    invariant @proceeds(@starting_gaps, promises.bookings(booked), remaining)
 
     spec before = remaining
-    meetings = planner.fill(round.present, edit remaining)
-    proof planner.proceeds_on(
-      start,
-      promises.bookings(rounds),
-      before,
-      tests_of(meetings),
-      remaining,
-    )
-    proof one_more_round(rounds, BookedRound { name: round.name, meetings })
-    prove every meeting in meetings {
-      promises.can_be_held(dossier, family_of, event.tests_per_meeting, meeting)
-    }
-
-    rounds.push(BookedRound { name: round.name, meetings })
+    next = BookedRound { name: round.name, meetings: @book_round(round.present, edit remaining) }
+    proof @proceeds_by_round(booked, before, next, remaining)
+    booked.push(next)
   }
 
-  proof planner.respects_ranks(
-    dossier,
-    family_of,
-    findings,
-    shortfalls,
-    start,
-    promises.bookings(rounds),
-    remaining,
-  )
-  rounds
+  booked
 }
 
-fn prospects_among(
-  names: [Text],
-  open_features: [OpenFeature],
-  dossier: Dossier,
-  family_of: Map<Text, Text>,
-  newest_results: [Test],
-) -> Prospects {
-  claim are_runnable(result, open_features, dossier, family_of)
-  claim every at, open in open_features {
-    are_all_foreseen(result, names, at, open.name, dossier, family_of)
-  }
-
-  var found: Prospects = Map()
-  for at, sender in names {
-    invariant has_rows(found, names[..at], names, open_features.size)
-
-    for receiver in names {
-      found[(sender, receiver)] = List.filled(open_features.size, none)
-    }
-  }
-
-  var newest_by_feature = newest_results.group_by(test => test.feature)
-  for at, open in open_features {
-    // The prover can find these invariants itself, but only after a long search.
-    invariant are_runnable(found, open_features, dossier, family_of)
-    invariant has_rows(found, names, names, open_features.size)
-    invariant every done in 0..at {
-      are_all_foreseen(found, names, done, open_features[done].name, dossier, family_of)
-    }
-
-    candidates =
-      gaps.candidates(dossier, family_of, open.name, newest_by_feature.get_or_insert(open.name, []))
-    for index, candidate in candidates {
-      // As above.
-      invariant are_runnable(found, open_features, dossier, family_of)
-      invariant has_rows(found, names, names, open_features.size)
-      invariant every done in 0..at {
-        are_all_foreseen(found, names, done, open_features[done].name, dossier, family_of)
-      }
-
-      invariant every sender in names {
-        every receiver in names {
-          if gaps.has_pair(candidates[..index], sender, receiver) {
-            has_prospect(found, at, sender, receiver)
-          }
-        }
-      }
-
-      proposal = candidate.proposal()
-      if edit found.get((proposal.sender, proposal.receiver)) is some(prospects) {
-        prospects[at] = proposal.prospect
-      }
-    }
-  }
-
-  found
-}
-
-// Books one round's meetings.
-fn Planner.fill(self, present: [Text], edit remaining: [Gap]) -> List<Meeting> {
+// Books the best meeting of two who are still free, again and again.
+fn Planner.book_round(self, present: [Text], edit remaining: [Gap]) -> List<Meeting> {
   proved require remaining.size == @open_features.size
   claim @proceeds(old remaining, tests_of(result), remaining)
-  claim promises.books_nobody_twice(result)
-  claim every meeting in result { @allows(meeting) and promises.is_attended(meeting, present) }
+  claim @allows_round(present, result)
 
   names = Set.of(present)
   var free = @attendees.filter(attendee => names.has(attendee.name))
@@ -181,7 +81,7 @@ fn Planner.fill(self, present: [Text], edit remaining: [Gap]) -> List<Meeting> {
     }
 
     spec before = remaining
-    meeting = @book(bid, edit remaining)
+    meeting = @book_meeting(bid, edit remaining)
     proof @proceeds_on(old remaining, tests_of(meetings), before, meeting.tests, remaining)
     meetings.push(meeting)
     free =
@@ -282,7 +182,7 @@ fn Planner.offer(
 // The least is the best.
 fn Offer.order(self) -> (Int, Int, Int) { (Int(@rank), -@worth.count(), Int(@prospect)) }
 
-fn Planner.book(self, bid: Bid, edit remaining: [Gap]) -> Meeting {
+fn Planner.book_meeting(self, bid: Bid, edit remaining: [Gap]) -> Meeting {
   proved require @is_fair(bid), @is_ranked(remaining, bid.one, bid.other, bid.offers)
   proved require @attendees.has(bid.one),
     @attendees.has(bid.other),

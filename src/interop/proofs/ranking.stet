@@ -164,10 +164,15 @@ spec fn Planner.is_due_after(self, was: [Gap], earlier: [Booking], test: Booking
   any then: List<Gap> { @leads_to(was, earlier, then) and @is_due(then, test) }
 }
 
-// The tests lead from one list of gaps to the other, and each was due when it was booked.
+// Each test was due when it was booked.
+spec fn Planner.were_due(self, was: [Gap], tests: [Booking]) -> Bool {
+  every at, test in tests { @is_due_after(was, tests[..at], test) }
+}
+
+// The tests lead from one list of gaps to the other, and each was due.
 spec fn Planner.proceeds(self, was: [Gap], tests: [Booking], now: [Gap]) -> Bool {
   opaque
-  @leads_to(was, tests, now) and every at, test in tests { @is_due_after(was, tests[..at], test) }
+  @leads_to(was, tests, now) and @were_due(was, tests)
 }
 
 proof fn Planner.leads_on(
@@ -201,6 +206,24 @@ proof fn Planner.proceeds_on(
       @leads_on(was, first, between, second[..at], then)
     }
   }
+}
+
+spec fn tests_of(meetings: [Meeting]) -> [Booking] { meetings.flat_map(meeting => meeting.tests) }
+
+proof fn Planner.proceeds_by_round(
+  self,
+  booked: [BookedRound],
+  between: [Gap],
+  next: BookedRound,
+  now: [Gap],
+) {
+  require @proceeds(@starting_gaps, promises.bookings(booked), between)
+  require @proceeds(between, tests_of(next.meetings), now)
+  claim @proceeds(@starting_gaps, promises.bookings(booked + [next]), now)
+
+  earlier = promises.bookings(booked)
+  @proceeds_on(@starting_gaps, earlier, between, tests_of(next.meetings), now)
+  prove identical(promises.bookings(booked + [next]), earlier + tests_of(next.meetings))
 }
 
 // No more is wanted than before, and if as much is missing, then nothing has been added.
@@ -248,41 +271,6 @@ proof fn Planner.is_spent_at(
   claim @has_its_rank(offers[at]) and @is_spent(now, offers[at].rank, one, other)
 }
 
-// The planner's features, attendees and prospects are true to the dossier, and leave nothing out.
-spec fn Planner.is_true_to(
-  self,
-  dossier: Dossier,
-  family_of: Map<Text, Text>,
-  findings: Map<Text, Finding>,
-  shortfalls: [Shortfall],
-  start: [Gap],
-) -> Bool {
-  start.size == @open_features.size
-    and (every attendee in @attendees { family_of.get(attendee.name) == attendee.family })
-    and (every name, finding in findings {
-      finding.support.meets(finding.quorum) or any open in @open_features { open.name == name }
-    })
-    and every at, open in @open_features {
-      findings.has(open.name)
-        and is_gap_of(start[at], findings[open.name])
-        and Int(open.rank) == promises.rank_of(dossier, shortfalls, open.name)
-        and every sender in @attendees {
-          every receiver in @attendees {
-            if promises.can_test(dossier, family_of, open.name, sender.name, receiver.name) {
-              has_prospect(@prospects, at, sender.name, receiver.name)
-            }
-          }
-        }
-    }
-}
-
-spec fn is_gap_of(gap: Gap, finding: Finding) -> Bool {
-  identical(gap.senders.shown, finding.support.senders)
-    and identical(gap.receivers.shown, finding.support.receivers)
-    and gap.senders.missing + gap.senders.shown.size >= finding.quorum.senders
-    and gap.receivers.missing + gap.receivers.shown.size >= finding.quorum.receivers
-}
-
 proof fn no_use_beyond(
   family_of: Map<Text, Text>,
   booked: [Booking],
@@ -311,15 +299,14 @@ proof fn Planner.is_worthless(
   family_of: Map<Text, Text>,
   findings: Map<Text, Finding>,
   shortfalls: [Shortfall],
-  start: [Gap],
   booked: [Booking],
   then: [Gap],
   name: Text,
   sender: Attendee,
   receiver: Attendee,
 ) {
-  require @is_true_to(dossier, family_of, findings, shortfalls, start)
-  require @leads_to(start, booked, then), findings.has(name)
+  require @is_true_to(dossier, family_of, findings, shortfalls)
+  require @leads_to(@starting_gaps, booked, then), findings.has(name)
   require @attendees.has(sender), @attendees.has(receiver)
   require every at, open in @open_features {
     open.name != name or not @is_useful(then, at, sender, receiver)
@@ -373,12 +360,9 @@ proof fn Planner.respects_ranks(
   family_of: Map<Text, Text>,
   findings: Map<Text, Finding>,
   shortfalls: [Shortfall],
-  start: [Gap],
   booked: [Booking],
-  end: [Gap],
 ) {
-  require @is_true_to(dossier, family_of, findings, shortfalls, start),
-    @proceeds(start, booked, end)
+  require @is_true_to(dossier, family_of, findings, shortfalls), @were_due(@starting_gaps, booked)
   claim promises.respects_ranks(dossier, family_of, findings, shortfalls, booked)
 
   prove every at, test in booked {
@@ -410,7 +394,7 @@ proof fn Planner.respects_ranks(
       every open in @open_features {
         every one in @attendees {
           every other in @attendees {
-            if @leads_to(start, booked[..at], then)
+            if @leads_to(@starting_gaps, booked[..at], then)
                 and open.name == test.feature
                 and @is_spent(then, open.rank, one, other) {
               not promises.is_worth_running(
@@ -436,39 +420,8 @@ proof fn Planner.respects_ranks(
         }
       }
     } by {
-      @is_worthless(
-        dossier,
-        family_of,
-        findings,
-        shortfalls,
-        start,
-        booked[..at],
-        then,
-        name,
-        one,
-        other,
-      )
-      @is_worthless(
-        dossier,
-        family_of,
-        findings,
-        shortfalls,
-        start,
-        booked[..at],
-        then,
-        name,
-        other,
-        one,
-      )
+      @is_worthless(dossier, family_of, findings, shortfalls, booked[..at], then, name, one, other)
+      @is_worthless(dossier, family_of, findings, shortfalls, booked[..at], then, name, other, one)
     }
   }
-}
-
-spec fn tests_of(meetings: [Meeting]) -> [Booking] { meetings.flat_map(meeting => meeting.tests) }
-
-proof fn one_more_round(rounds: [BookedRound], round: BookedRound) {
-  claim identical(
-    promises.bookings(rounds + [round]),
-    promises.bookings(rounds) + tests_of(round.meetings),
-  )
 }

@@ -2,33 +2,6 @@
 
 part of timetables
 
-spec fn has_prospect(
-  prospects: Prospects,
-  feature_index: Int,
-  sender: Text,
-  receiver: Text,
-) -> Bool {
-  prospects.get((sender, receiver)) is some(row)
-    and 0 <= feature_index < row.size
-    and row[feature_index] is not none
-}
-
-// A pair only has a prospect for a test that it can run.
-spec fn are_runnable(
-  prospects: Prospects,
-  open_features: [OpenFeature],
-  dossier: Dossier,
-  family_of: Map<Text, Text>,
-) -> Bool {
-  every pair, row in prospects {
-    every at, open in open_features {
-      if at < row.size and row[at] is not none {
-        promises.can_test(dossier, family_of, open.name, pair.0, pair.1)
-      }
-    }
-  }
-}
-
 spec fn Planner.can_run(self, offer: Offer, one: Attendee, other: Attendee) -> Bool {
   if offer.is_reversed {
     has_prospect(@prospects, offer.feature_index, other.name, one.name)
@@ -58,28 +31,13 @@ spec fn Planner.allows(self, meeting: Meeting) -> Bool {
   }
 }
 
-// Each pair of these has a prospect for each test of the feature that it can run.
-spec fn are_all_foreseen(
-  prospects: Prospects,
-  names: [Text],
-  feature_index: Int,
-  feature: Text,
-  dossier: Dossier,
-  family_of: Map<Text, Text>,
-) -> Bool {
-  every sender in names {
-    every receiver in names {
-      if promises.can_test(dossier, family_of, feature, sender, receiver) {
-        has_prospect(prospects, feature_index, sender, receiver)
-      }
-    }
-  }
+spec fn Planner.allows_round(self, present: [Text], meetings: [Meeting]) -> Bool {
+  promises.books_nobody_twice(meetings)
+    and every meeting in meetings { @allows(meeting) and promises.is_attended(meeting, present) }
 }
 
-spec fn has_rows(prospects: Prospects, senders: [Text], receivers: [Text], size: Int) -> Bool {
-  every sender in senders {
-    every receiver in receivers {
-      prospects.get((sender, receiver)) is some(row) and row.size == size
-    }
+spec fn Planner.allows_rounds(self, rounds: [Round], booked: [BookedRound]) -> Bool {
+  booked.size == rounds.size and every at, round in rounds {
+    booked[at].name == round.name and @allows_round(round.present, booked[at].meetings)
   }
 }
