@@ -16,11 +16,39 @@ pub data Meeting { tests: List<Booking> }
 // A test to run at the revision under review.
 pub data Booking { feature: Text, sender: Text, receiver: Text, prospect: Prospect }
 
-// A test that a pair could run. It's reversed if the one who's listed later sends.
-data Offer { feature_index: Int, rank: Rank, is_reversed: Bool, worth: Worth, prospect: Prospect }
+// Forward is from the one of a pair who's listed first to the other.
+type Direction = forward | backward
+
+// A test that a pair could run, of the open feature at this index.
+data Offer {
+  feature_index: Int,
+  rank: Rank,
+  direction: Direction,
+  worth: Worth,
+  prospect: Prospect,
+}
 
 // The meeting that a pair would have, if it were booked next. `one` is listed before `other`.
 type Bid { one: Attendee, other: Attendee, offers: List<Offer> }
+
+// A meeting takes the test that comes first in this order. Ties go to the feature, and then the
+// sender, that's listed first.
+fn Offer.order(self) -> (Int, Int, Int) { (Int(@rank), -@worth.count(), Int(@prospect)) }
+
+// A round books the meeting that comes first in this order. Ties go to the pair listed first.
+fn meeting_order(offers: [Offer]) -> (Int, Int, Int, Int, Int) {
+  (
+    -worth_on(offers, :essential),
+    -worth_on(offers, :within_reach),
+    -offers.sum(offer => offer.worth.count()),
+    offers.count(offer => offer.prospect == :failed_before),
+    offers.sum(offer => Int(offer.prospect)),
+  )
+}
+
+fn worth_on(offers: [Offer], rank: Rank) -> Int {
+  offers.sum(offer => if offer.rank == rank { offer.worth.count() } else { 0 })
+}
 
 // `shortfalls` are the gaps that can't be closed.
 pub fn draw_up(
@@ -109,55 +137,40 @@ fn Planner.best_bid(self, free: [Attendee], remaining: [Gap]) -> Bid? {
   best
 }
 
-// The least is the best.
-fn meeting_order(offers: [Offer]) -> (Int, Int, Int, Int, Int) {
-  (
-    -worth_on(offers, :essential),
-    -worth_on(offers, :within_reach),
-    -offers.sum(offer => offer.worth.count()),
-    offers.count(offer => offer.prospect == :failed_before),
-    offers.sum(offer => Int(offer.prospect)),
-  )
-}
-
-fn worth_on(offers: [Offer], rank: Rank) -> Int {
-  offers.sum(offer => if offer.rank == rank { offer.worth.count() } else { 0 })
-}
-
 // The tests of a pair's meeting, best first. Taking a test only alters the worth of its reverse,
-// which can't then overtake it. So one sort does the same as taking the best again and again.
+// which can't then overtake it. So a stable sort is the same as taking the best again and again.
 fn Planner.best_offers(self, one: Attendee, other: Attendee, remaining: [Gap]) -> List<Offer> {
   claim result.size <= @tests_per_meeting
   claim every offer in result { @can_run(offer, one, other) }
   claim @is_ranked(remaining, one, other, result)
 
-  forward = @prospects[(one.name, other.name)]
-  backward = @prospects[(other.name, one.name)]
+  var offers = @useful_offers(one, other, remaining)
+  offers.sort_by(offer => offer.order())
+  proof @sorting_ranks(remaining, one, other, offers, min(offers.size, @tests_per_meeting))
+  offers.truncate(@tests_per_meeting)
+  offers
+}
+
+// All that a pair would run if there were no limit, by feature and then by direction.
+fn Planner.useful_offers(self, one: Attendee, other: Attendee, remaining: [Gap]) -> List<Offer> {
+  claim every offer in result { @can_run(offer, one, other) and @has_its_rank(offer) }
+  claim every at in 0..remaining.size { @covers(remaining, at, one, other, result) }
+
+  forward_prospects = @prospects[(one.name, other.name)]
+  backward_prospects = @prospects[(other.name, one.name)]
 
   var offers = List<Offer>()
   for at, gap in remaining {
-    invariant every offer in offers { @has_its_rank(offer) }
     invariant every done in 0..at { @covers(remaining, done, one, other, offers) }
 
     if not gap.is_open() { continue }
 
-    var first = @offer(at, false, forward[at], gap.worth(one.family, other.family))
-    var second = @offer(at, true, backward[at], gap.worth(other.family, one.family))
-    if second is some(reversed) and (first is not some(plain) or reversed.order() < plain.order()) {
-      swap(edit first, edit second)
-    }
-
-    better = first else continue
-    offers.push(better)
-    worse = second else continue
-    worth = gap.worth_after(better.worth, worse.worth)
-    if worth.count() > 0 { offers.push(Offer { ..worse, worth }) }
+    forward = @offer(at, :forward, forward_prospects[at], gap.worth(one.family, other.family))
+    backward = @offer(at, :backward, backward_prospects[at], gap.worth(other.family, one.family))
+    if forward?.net_of(backward, gap) is some(offer) { offers.push(offer) }
+    if backward?.net_of(forward, gap) is some(offer) { offers.push(offer) }
   }
 
-  // The sort is stable, so ties go to the feature, and then the sender, that's listed first.
-  offers.sort_by(offer => offer.order())
-  proof @sorting_ranks(remaining, one, other, offers, min(offers.size, @tests_per_meeting))
-  offers.truncate(@tests_per_meeting)
   offers
 }
 
@@ -165,7 +178,7 @@ fn Planner.best_offers(self, one: Attendee, other: Attendee, remaining: [Gap]) -
 fn Planner.offer(
   self,
   feature_index: Int,
-  is_reversed: Bool,
+  direction: Direction,
   prospect: Prospect?,
   worth: Worth,
 ) -> Offer? {
@@ -173,14 +186,25 @@ fn Planner.offer(
   Offer {
     feature_index,
     rank: @open_features[feature_index].rank,
-    is_reversed,
+    direction,
     worth,
     prospect: try prospect,
   }
 }
 
-// The least is the best.
-fn Offer.order(self) -> (Int, Int, Int) { (Int(@rank), -@worth.count(), Int(@prospect)) }
+// If its reverse would be taken first, an offer only keeps the worth that's left after that. It's
+// dropped if nothing is left.
+fn Offer.net_of(self, opposite: Offer?, gap: Gap) -> Offer? {
+  rival = opposite else return self
+  if @precedes(rival) { return self }
+
+  worth = gap.worth_after(rival.worth, @worth)
+  if worth.count() > 0 { Offer { ..self, worth } } else { none }
+}
+
+fn Offer.precedes(self, rival: Offer) -> Bool {
+  (@order(), Int(@direction)) < (rival.order(), Int(rival.direction))
+}
 
 fn Planner.book_meeting(self, bid: Bid, edit remaining: [Gap]) -> Meeting {
   proved require @is_fair(bid), @is_ranked(remaining, bid.one, bid.other, bid.offers)
@@ -197,8 +221,8 @@ fn Planner.book_meeting(self, bid: Bid, edit remaining: [Gap]) -> Meeting {
     invariant are_settled(old remaining, remaining, bid.one, bid.other, bid.offers[..at])
 
     proof @is_spent_at(old remaining, remaining, bid.one, bid.other, bid.offers, at)
-    sender = if offer.is_reversed { bid.other } else { bid.one }
-    receiver = if offer.is_reversed { bid.one } else { bid.other }
+    sender = if offer.direction == :forward { bid.one } else { bid.other }
+    receiver = if offer.direction == :forward { bid.other } else { bid.one }
     remaining[offer.feature_index].fill(sender.family, receiver.family)
     tests.push(Booking {
       feature: @open_features[offer.feature_index].name,

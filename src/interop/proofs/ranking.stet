@@ -4,15 +4,21 @@
 part of timetables
 
 // The sender and the receiver of an offer.
-spec fn parties(one: Attendee, other: Attendee, is_reversed: Bool) -> (Attendee, Attendee) {
-  if is_reversed { (other, one) } else { (one, other) }
+spec fn parties(one: Attendee, other: Attendee, direction: Direction) -> (Attendee, Attendee) {
+  if direction == :forward { (one, other) } else { (other, one) }
 }
 
 // Booking this offer would leave the test of its feature in this direction worth nothing.
-spec fn settles(offer: Offer, gap: Gap, one: Attendee, other: Attendee, is_reversed: Bool) -> Bool {
-  (sender, receiver) = parties(one, other, is_reversed)
+spec fn settles(
+  offer: Offer,
+  gap: Gap,
+  one: Attendee,
+  other: Attendee,
+  direction: Direction,
+) -> Bool {
+  (sender, receiver) = parties(one, other, direction)
   worth = gap.worth(sender.family, receiver.family)
-  offer.is_reversed == is_reversed
+  offer.direction == direction
     or gap.worth_after(gap.worth(receiver.family, sender.family), worth).count() == 0
 }
 
@@ -40,13 +46,13 @@ spec fn Planner.covers(
   (if @is_useful(remaining, feature_index, one, other) {
     any offer in offers {
       offer.feature_index == feature_index
-        and settles(offer, remaining[feature_index], one, other, false)
+        and settles(offer, remaining[feature_index], one, other, :forward)
     }
   })
     and if @is_useful(remaining, feature_index, other, one) {
       any offer in offers {
         offer.feature_index == feature_index
-          and settles(offer, remaining[feature_index], one, other, true)
+          and settles(offer, remaining[feature_index], one, other, :backward)
       }
     }
 }
@@ -248,10 +254,10 @@ spec fn are_settled(
     })
     and every offer in offers {
       0 <= offer.feature_index < now.size
-        and (if settles(offer, was[offer.feature_index], one, other, false) {
+        and (if settles(offer, was[offer.feature_index], one, other, :forward) {
           now[offer.feature_index].worth(one.family, other.family).count() == 0
         })
-        and if settles(offer, was[offer.feature_index], one, other, true) {
+        and if settles(offer, was[offer.feature_index], one, other, :backward) {
           now[offer.feature_index].worth(other.family, one.family).count() == 0
         }
     }

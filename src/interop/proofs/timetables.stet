@@ -3,11 +3,8 @@
 part of timetables
 
 spec fn Planner.can_run(self, offer: Offer, one: Attendee, other: Attendee) -> Bool {
-  if offer.is_reversed {
-    has_prospect(@prospects, offer.feature_index, other.name, one.name)
-  } else {
-    has_prospect(@prospects, offer.feature_index, one.name, other.name)
-  }
+  (sender, receiver) = parties(one, other, offer.direction)
+  has_prospect(@prospects, offer.feature_index, sender.name, receiver.name)
 }
 
 spec fn Planner.is_fair(self, bid: Bid) -> Bool {
