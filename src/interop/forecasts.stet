@@ -1,12 +1,13 @@
 // Says what would hold if every booked test passed.
 
-import ./ancestry
+part proofs/forecasts
+
+import ./assessments { Assessment }
 import ./cuts { Cut }
 import ./dossier { Dossier, Test }
-import ./evidence
 import ./gaps { Gap, Shortfall }
 import ./promises
-import ./readiness
+import ./readiness { Finding }
 import ./timetables { BookedRound }
 
 pub data Forecast {
@@ -15,17 +16,22 @@ pub data Forecast {
   cut: Cut,
 }
 
-// What a review of `next` would say. It takes the same steps, so that the two can't disagree.
+// What a review of `next` would say.
 pub fn Forecast.of(next: Dossier) -> Forecast {
   proved require promises.is_valid(next)
 
-  families = ancestry.families(next)
-  findings = readiness.findings(next, families, evidence.sift(next, families).current)
+  assessment = Assessment.of(next)
   Forecast {
-    is_ready: findings.all((_, finding) => finding.is_ready),
-    shortfalls: findings.filter_map((feature, finding) => Gap.of(finding).shortfall(feature)),
-    cut: cuts.propose(findings),
+    is_ready: assessment.is_ready,
+    shortfalls: open_gaps(assessment.findings),
+    cut: assessment.cut,
   }
+}
+
+fn open_gaps(findings: Map<Text, Finding>) -> List<Shortfall> {
+  claim promises.states_lacks(result, findings)
+
+  findings.filter_map((feature, finding) => Gap.of(finding).shortfall(feature))
 }
 
 // A copy of the dossier, as it would be after the event if every booked test passed.
@@ -45,16 +51,4 @@ pub fn with_passes(dossier: Dossier, rounds: [BookedRound]) -> Dossier {
   })
 
   Dossier { ..dossier, tests: dossier.tests + passes }
-}
-
-pub spec fn are_listed(dossier: Dossier, rounds: [BookedRound]) -> Bool {
-  every round in rounds {
-    every meeting in round.meetings {
-      every test in meeting.tests {
-        dossier.features.has(test.feature)
-          and dossier.implementations.has(test.sender)
-          and dossier.implementations.has(test.receiver)
-      }
-    }
-  }
 }

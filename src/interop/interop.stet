@@ -8,7 +8,7 @@
 pub module
 
 import json { Json }
-import ./ancestry
+import ./assessments { Assessment }
 import ./cuts
 import ./dossier as input
 import ./evidence
@@ -237,42 +237,39 @@ pub fn review(dossier: Dossier) -> Report fails Problem {
   }
 
   dossier.validate()
-  families = ancestry.families(dossier)
-  sifted = evidence.sift(dossier, families)
-  features = readiness.findings(dossier, families, sifted.current)
-
-  // A quorum is at least one sender, and a sender is only credited for a pass that counts.
-  prove every name, finding in features {
-    if finding.is_ready { promises.has_worked(dossier, families, name) }
-  } by {
-    prove promises.has_quorum(dossier, name, finding.support)
-    prove finding.support.senders.has(finding.support.senders.key_at(0))
-    prove finding.support.passes.size > 0
-    prove sifted.current.has(finding.support.passes[0])
-  }
-
+  assessment = Assessment.of(dossier)
+  proof assessment.ready_features_have_worked(dossier)
   proof numbering.agrees_with_places(dossier)
-  plan = plans.propose(dossier, families, features, sifted.newest_results)
-  var timetable: Timetable? = none
-  if dossier.event is some(event) {
-    rounds =
-      timetables.draw_up(dossier, event, families, features, plan.shortfalls, sifted.newest_results)
-    prove forecasts.are_listed(dossier, rounds)
-    forecast = Forecast.of(forecasts.with_passes(dossier, rounds))
-    timetable = Timetable { rounds, forecast }
-  }
 
+  plan = plans.propose(
+    dossier, assessment.families, assessment.findings, assessment.evidence.newest_results,
+  )
+  timetable = timetable_for(dossier, assessment, plan)
   Report {
     draft: dossier.draft,
     revision: dossier.reviewed_revision(),
-    is_ready: features.all((_, finding) => finding.is_ready),
-    cut: cuts.propose(features),
+    is_ready: assessment.is_ready,
+    features: assessment.findings,
+    cut: assessment.cut,
     plan,
-    features,
-    families,
-    discarded: sifted.discarded,
+    families: assessment.families,
+    discarded: assessment.evidence.discarded,
     event: timetable,
   }
+}
+
+// None if the dossier has no event.
+fn timetable_for(dossier: Dossier, assessment: Assessment, plan: Plan) -> Timetable? {
+  proved require promises.is_valid(dossier), promises.states_criteria(dossier, assessment.findings)
+
+  event = try dossier.event
+  rounds = timetables.draw_up(
+    dossier, event, assessment.families, assessment.findings, plan.shortfalls,
+    assessment.evidence.newest_results,
+  )
+  prove forecasts.are_listed(dossier, rounds)
+  forecast = Forecast.of(forecasts.with_passes(dossier, rounds))
+  Timetable { rounds, forecast }
 }
 
 // If the booked tests pass and the chair adds them, the next review says what was forecast.

@@ -1,0 +1,22 @@
+// A lemma that joins the claims on the evidence to those on the findings.
+
+part of assessments
+
+// A quorum is at least one sender, and a sender is only credited for a pass that counts.
+pub proof fn Assessment.ready_features_have_worked(self, dossier: Dossier) {
+  require promises.states_criteria(dossier, @findings)
+  require promises.is_ready_only_with_quorum(dossier, @findings)
+  require every test in @evidence.current { promises.may_count(dossier, @families, test) }
+  require every name, finding in @findings {
+    promises.is_earned(finding.support, name, @evidence.current, @families)
+  }
+
+  claim every name, finding in @findings {
+    if finding.is_ready { promises.has_worked(dossier, @families, name) }
+  } by {
+    prove promises.has_quorum(dossier, name, finding.support)
+    prove finding.support.senders.has(finding.support.senders.key_at(0))
+    prove finding.support.passes.size > 0
+    prove @evidence.current.has(finding.support.passes[0])
+  }
+}
