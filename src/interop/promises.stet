@@ -15,7 +15,9 @@ part promises/forecasts
 
 import ./dossier { Dossier, Event, Quorum, Revision, Round, Test }
 import ./evidence { Discarded }
+import ./forecasts { Forecast }
 import ./gaps { Shortfall }
+import ./interop { Report }
 import ./plans { Pairing, Plan }
 import ./readiness { Finding, Support }
 import ./timetables { BookedRound, Booking, Meeting }

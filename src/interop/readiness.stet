@@ -59,9 +59,9 @@ pub fn findings(
 
   claim promises.is_ready_only_with_quorum(dossier, result)
   claim promises.is_unready_only_for_cause(dossier, result)
-  claim promises.finds_essentials(dossier, result)
   claim promises.states_criteria(dossier, result)
   claim promises.states_waits(dossier, result)
+  claim finds_essentials(dossier, result)
 
   supports = tally(dossier, family_of, current)
   essential = essential_features(dossier)

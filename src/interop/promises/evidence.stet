@@ -2,6 +2,59 @@
 
 part of promises
 
+pub spec fn has_true_support(dossier: Dossier, report: Report) -> Bool {
+  credits_only_what_counts(dossier, report.families, report.features)
+    and credits_all_that_counts(dossier, report.families, report.features)
+    and credits_nothing_stale(dossier, report.features)
+    and shows_failures(dossier, report.families, report.features)
+}
+
+pub spec fn credits_only_what_counts(
+  dossier: Dossier,
+  families: Map<Text, Text>,
+  findings: Map<Text, Finding>,
+) -> Bool {
+  every name, finding in findings {
+    is_earned(finding.support, name, dossier.tests, families)
+      and every test in finding.support.passes { may_count(dossier, families, test) }
+  }
+}
+
+pub spec fn credits_all_that_counts(
+  dossier: Dossier,
+  families: Map<Text, Text>,
+  findings: Map<Text, Finding>,
+) -> Bool {
+  every index, test in dossier.tests {
+    if test.outcome == :passed and counts_at(dossier, families, index) {
+      findings.has(test.feature) and is_credited(findings[test.feature].support, test, families)
+    }
+  }
+}
+
+// These are the harms that `counts_at` is there to prevent, stated without it. No feature rests on
+// a pair that has failed at a later revision, or on a pass that's numbered below a change.
+pub spec fn credits_nothing_stale(dossier: Dossier, findings: Map<Text, Finding>) -> Bool {
+  every _, finding in findings {
+    every pass in finding.support.passes {
+      not has_failed_since(dossier, pass) and not is_outdated_by_number(dossier, pass)
+    }
+  }
+}
+
+// A failure doesn't block a feature, so the chair has to see each one that counts.
+pub spec fn shows_failures(
+  dossier: Dossier,
+  families: Map<Text, Text>,
+  findings: Map<Text, Finding>,
+) -> Bool {
+  every index, test in dossier.tests {
+    if test.outcome == :failed and counts_at(dossier, families, index) {
+      findings.has(test.feature) and findings[test.feature].support.failures.has(test)
+    }
+  }
+}
+
 // The test at this index is up to date, is between active implementations of two families, and is
 // their newest result.
 pub spec fn counts_at(dossier: Dossier, families: Map<Text, Text>, index: Int) -> Bool {

@@ -2,6 +2,12 @@
 
 part of promises
 
+pub spec fn has_true_families(dossier: Dossier, report: Report) -> Bool {
+  joins_ancestors(dossier, report.families)
+    and counts_relatives_as_one(dossier, report.families)
+    and joins_only_relatives(dossier, report.families)
+}
+
 // Every active implementation has a family, which is also that of all that it descends from, except
 // what's withdrawn.
 pub spec fn joins_ancestors(dossier: Dossier, families: Map<Text, Text>) -> Bool {

@@ -2,6 +2,13 @@
 
 part of promises
 
+// The report has the forecast's verdict and cut, and each feature lacks just what was forecast.
+pub spec fn bears_out(report: Report, forecast: Forecast) -> Bool {
+  forecast.is_ready == report.is_ready
+    and forecast.cut == report.cut
+    and states_lacks(forecast.shortfalls, report.features)
+}
+
 // `next` is the dossier with a pass added at its end for each booked test, at this revision.
 pub spec fn adds_passes(
   dossier: Dossier,

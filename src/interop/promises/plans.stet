@@ -2,6 +2,11 @@
 
 part of promises
 
+pub spec fn has_sufficient_plan(dossier: Dossier, report: Report) -> Bool {
+  can_be_run(dossier, report.families, report.plan.pairings)
+    and closes_gaps(dossier, report.families, report.features, report.plan)
+}
+
 // Each proposed test is of a listed feature, by a pair that can test it.
 pub spec fn can_be_run(dossier: Dossier, families: Map<Text, Text>, pairings: [Pairing]) -> Bool {
   every pairing in pairings {

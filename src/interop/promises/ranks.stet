@@ -2,6 +2,14 @@
 
 part of promises
 
+// The ranks go by the gaps that the report says can't be closed.
+pub spec fn books_by_rank(dossier: Dossier, report: Report) -> Bool {
+  if report.event is some(timetable) {
+    booked = bookings(timetable.rounds)
+    respects_ranks(dossier, report.families, report.features, report.plan.shortfalls, booked)
+  }
+}
+
 // No test is booked while its pair could run one of a higher rank that's worth something.
 pub spec fn respects_ranks(
   dossier: Dossier,

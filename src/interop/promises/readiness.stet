@@ -2,6 +2,22 @@
 
 part of promises
 
+pub spec fn has_true_verdicts(dossier: Dossier, report: Report) -> Bool {
+  states_criteria(dossier, report.features)
+    and is_ready_only_with_quorum(dossier, report.features)
+    and is_unready_only_for_cause(dossier, report.features)
+    and states_waits(dossier, report.features)
+    and advances_only_what_has_worked(dossier, report)
+    and report.is_ready == every _, finding in report.features { finding.is_ready }
+}
+
+// Whatever the criteria, a feature never advances unless it has worked as it's now written.
+pub spec fn advances_only_what_has_worked(dossier: Dossier, report: Report) -> Bool {
+  if report.is_ready {
+    every name, _ in dossier.features { has_worked(dossier, report.families, name) }
+  }
+}
+
 // It's mandatory, or a mandatory feature needs it, however indirectly.
 pub spec fn is_essential(dossier: Dossier, feature: Text) -> Bool {
   opaque
@@ -72,18 +88,5 @@ pub spec fn states_waits(dossier: Dossier, findings: Map<Text, Finding>) -> Bool
 pub spec fn has_no_repeats(names: [Text]) -> Bool {
   every at, name in names {
     every earlier in 0..at { names[earlier] != name }
-  }
-}
-
-// Mandatory features are essential, and so is all that an essential feature needs.
-pub spec fn finds_essentials(dossier: Dossier, findings: Map<Text, Finding>) -> Bool {
-  every name, feature in dossier.features {
-    findings.has(name)
-      and (feature.is_optional or findings[name].is_essential)
-      and if findings[name].is_essential {
-        every need in feature.needs {
-          if findings.has(need) { findings[need].is_essential }
-        }
-      }
   }
 }

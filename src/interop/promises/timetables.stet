@@ -2,6 +2,12 @@
 
 part of promises
 
+// There's a timetable exactly when there's an event, and it fits that event.
+pub spec fn has_workable_timetable(dossier: Dossier, report: Report) -> Bool {
+  event = dossier.event else return report.event is none
+  report.event is some(timetable) and fits_event(dossier, report.families, event, timetable.rounds)
+}
+
 // These are the event's rounds, in order, and each one's meetings fit it.
 pub spec fn fits_event(
   dossier: Dossier,

@@ -2,8 +2,7 @@
 
 part of assessments
 
-// A quorum is at least one sender, and a sender is only credited for a pass that counts.
-pub proof fn Assessment.ready_features_have_worked(self, dossier: Dossier) {
+pub proof fn Assessment.rests_on_evidence(self, dossier: Dossier) {
   require promises.states_criteria(dossier, @findings)
   require promises.is_ready_only_with_quorum(dossier, @findings)
   require every test in @evidence.current { promises.may_count(dossier, @families, test) }
@@ -11,6 +10,10 @@ pub proof fn Assessment.ready_features_have_worked(self, dossier: Dossier) {
     promises.is_earned(finding.support, name, @evidence.current, @families)
   }
 
+  claim promises.credits_only_what_counts(dossier, @families, @findings)
+  claim promises.credits_only_active(dossier, @findings)
+
+  // A quorum is at least one sender, and a sender is only credited for a pass that counts.
   claim every name, finding in @findings {
     if finding.is_ready { promises.has_worked(dossier, @families, name) }
   } by {

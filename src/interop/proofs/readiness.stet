@@ -17,6 +17,20 @@ spec fn is_tallied(supports: Map<Text, Support>, test: Test, family_of: Map<Text
     }
 }
 
+// Mandatory features are essential, and so is all that an essential feature needs. That follows
+// from `promises.states_criteria`, but it's in this form that it shows a cut to be safe.
+pub spec fn finds_essentials(dossier: Dossier, findings: Map<Text, Finding>) -> Bool {
+  every name, feature in dossier.features {
+    findings.has(name)
+      and (feature.is_optional or findings[name].is_essential)
+      and if findings[name].is_essential {
+        every need in feature.needs {
+          if findings.has(need) { findings[need].is_essential }
+        }
+      }
+  }
+}
+
 proof fn reaches_essential(dossier: Dossier, marks: Levels, name: Text) {
   require needs.rises_to_needs(dossier, marks)
   require every other, feature in dossier.features { feature.is_optional or marks.is_marked(other) }
