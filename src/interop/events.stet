@@ -15,7 +15,6 @@ pub fn timetable_for(dossier: Dossier, assessment: Assessment, plan: Plan) -> Ti
   claim if dossier.event is some(event) and result is some(timetable) {
     promises.fits_event(dossier, assessment.families, event, timetable.rounds)
       and promises.books_only_active(dossier, timetable.rounds)
-      and forecasts.are_listed(dossier, timetable.rounds)
   }
 
   claim if result is some(timetable) {
@@ -25,12 +24,21 @@ pub fn timetable_for(dossier: Dossier, assessment: Assessment, plan: Plan) -> Ti
     )
   }
 
+  claim if result is some(timetable) and dossier.revisions.last() is some(reviewed) {
+    every next: Dossier {
+      if promises.adds_passes(dossier, timetable.rounds, reviewed.name, next) {
+        promises.is_valid(next) and timetable.forecast == Forecast.of(next)
+      }
+    }
+  }
+
   event = try dossier.event
   rounds = timetables.draw_up(
     dossier, event, assessment.families, assessment.findings, plan.shortfalls,
     assessment.evidence.newest_results,
   )
 
+  prove forecasts.are_listed(dossier, rounds)
   forecast = Forecast.of(forecasts.with_passes(dossier, rounds))
   Timetable { rounds, forecast }
 }
