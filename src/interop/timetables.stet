@@ -160,6 +160,7 @@ fn Planner.useful_offers(self, one: Attendee, other: Attendee, remaining: [Gap])
   backward_prospects = @prospects[(other.name, one.name)]
 
   var offers = List<Offer>()
+  offers.reserve(2 * remaining.size)
   for at, gap in remaining {
     invariant every done in 0..at { @covers(remaining, done, one, other, offers) }
 
@@ -208,9 +209,8 @@ fn Offer.precedes(self, rival: Offer) -> Bool {
 
 fn Planner.book_meeting(self, bid: Bid, edit remaining: [Gap]) -> Meeting {
   proved require @is_fair(bid), @is_ranked(remaining, bid.one, bid.other, bid.offers)
-  proved require @attendees.has(bid.one),
-    @attendees.has(bid.other),
-    remaining.size == @open_features.size
+  proved require @attendees.has(bid.one), @attendees.has(bid.other)
+  proved require remaining.size == @open_features.size
   claim @proceeds(old remaining, result.tests, remaining)
   claim @allows(result)
   claim every test in result.tests { is_between(test, bid.one.name, bid.other.name) }
