@@ -1,20 +1,74 @@
 # Interoperability Evidence Review
 
-Decides whether a protocol draft has enough independent, interoperating implementations to advance,
-feature by feature. It says which optional features could be cut, and which pairings to test next,
-and draws up the timetable for an interop event. It's a Stet library, src/interop, and a small
-command.
+Before a protocol draft advances, a working group wants evidence that separate teams can implement
+it and talk to each other. This program tells the group's chair whether there's enough, feature by
+feature. It also says which optional features could be cut and which tests to run next, and it can
+draw up the timetable for an interop event. It's a Stet library, in src/interop, with a small
+command that drives it.
 
-    stet build
-    tmp/main examples/relay.json           # prints examples/relay.txt
-    tmp/main --json - < examples/relay.json
+## Review a draft
 
-The command exits with 0 if the draft is ready, 1 if it isn't, and 2 if it can't be reviewed.
+The chair describes the draft, its implementations and their test results in one JSON file, the
+*dossier*. To build the command and review a small dossier, run this in the project's folder:
+
+```sh
+stet build
+tmp/main - <<'END'
+{
+  "draft": "draft-chat",
+  "revisions": [{"name": "00"}, {"name": "01", "changes": ["resume"]}],
+  "features": {"hello": {}, "resume": {"optional": true, "needs": ["hello"]}},
+  "implementations": {"ash": {}, "ash-go": {"ancestors": ["ash"]}, "elm": {}},
+  "tests": [
+    {"feature": "hello", "sender": "ash", "receiver": "elm", "revision": "00", "outcome": "passed"},
+    {"feature": "hello", "sender": "elm", "receiver": "ash", "revision": "00", "outcome": "passed"},
+    {"feature": "resume", "sender": "elm", "receiver": "ash", "revision": "00", "outcome": "passed"},
+    {"feature": "resume", "sender": "ash", "receiver": "elm", "revision": "01", "outcome": "passed"},
+    {"feature": "resume", "sender": "ash-go", "receiver": "ash", "revision": "01", "outcome": "passed"}
+  ]
+}
+END
+```
+
+It prints this report:
+
+```text
+draft-chat, revision 01: unready
+
+Features
+  name    held to    senders       receivers     verdict
+  hello   mandatory  2/2 ash, elm  2/2 elm, ash  ready
+  resume  optional   1/2 ash       1/2 elm       unready
+
+Cutting these optional features together would make the draft ready
+  resume
+
+Pairings to test next
+  elm -> ash  resume  passed on an older revision
+
+Counted as one implementation
+  ash, ash-go
+
+Discarded tests
+  #3  resume  elm -> ash     passed at 00  the feature has changed since
+  #5  resume  ash-go -> ash  passed at 01  the two aren't independent
+```
+
+Each feature needs two independent senders and two independent receivers. `hello` has them, but
+`resume` has only one of each. Test 3 was run before that feature changed, and test 5 was between
+`ash` and its own fork. So the group can either cut `resume`, or have `elm` send it to `ash` again.
+
+To read a file, give its name in place of `-`. For example, `tmp/main examples/relay.json` reviews
+[a larger dossier](examples/relay.json), and prints [this report](examples/relay.txt). Add `--json`
+to get the report as JSON. The command exits with 0 if the draft is ready, 1 if it isn't, and 2 if
+it can't be reviewed.
+
+The main rules are proved: related implementations count as one, an outdated test supports nothing,
+no feature is ready without enough evidence, and a cut removes nothing that the draft needs. Reading
+the JSON, printing the report and choosing the best tests are only tested.
+[The last section](#whats-proved-and-whats-only-tested) has the full lists.
 
 ## The dossier
-
-The chair writes one JSON file. [examples/relay.json](examples/relay.json) is one to start from, and
-[examples/relay.txt](examples/relay.txt) is its report.
 
 | Field | What it holds |
 |-|-|
@@ -24,8 +78,10 @@ The chair writes one JSON file. [examples/relay.json](examples/relay.json) is on
 | `implementations` | By name. Each may have `ancestors`: the implementations or codebases that its code came from. `cannot_send` and `cannot_receive` list features that it shouldn't be asked to test in that role. `"withdrawn": true` [leaves it out](#a-withdrawn-implementation). |
 | `codebases` | By name. Shared code that isn't tested itself. Each may have `ancestors`. |
 | `tests` | A list, in the order run. Each has a `feature`, `sender`, `receiver`, `revision`, and an `outcome` of `passed` or `failed`. |
-| `criteria` | The defaults are below. |
+| `criteria` | How many independent senders and receivers a feature needs, which is its *quorum*. |
 | `event` | An interop event to [draw up a timetable for](#an-interop-event). |
+
+The last four fields may be left out. The criteria have these defaults:
 
     "criteria": {
       "mandatory": {"senders": 2, "receivers": 2},
@@ -33,7 +89,16 @@ The chair writes one JSON file. [examples/relay.json](examples/relay.json) is on
       "needed_changes_outdate": true
     }
 
-The last four fields may be left out. An unknown field or name is refused.
+### When it's refused
+
+A dossier is refused if it has an unknown field or name, no features, no revisions, or a number
+below 1 in its criteria. The command then prints a message and no report.
+
+A path in a message counts from 0, while "test 2" and the numbers in the report count from 1. So
+both of these are about the second test:
+
+    interop: tests[1].outcome: must be passed or failed
+    interop: test 2 names an unknown implementation, "z"
 
 Where two revisions' names differ only in the number that they end with, the smaller has to be
 listed first, so `draft-10` before `draft-9` is refused. The number is all the trailing digits, 0 to
@@ -48,16 +113,21 @@ notices `beta` before `alpha`, `ietf-00` before `smith-03`, or `2.0` before `1.0
 - A test is discarded if its feature changed in a later revision, if it's within one family, or if
   the same sender and receiver have a newer result. With `needed_changes_outdate`, it's also
   discarded if something that its feature needs changed in a later revision.
+- A feature is *essential* if it's mandatory, or if a mandatory feature needs it, however
+  indirectly. It's then held to the mandatory quorum, even if that's lower than the optional one.
 - A feature is ready if its remaining passes show enough families sending and enough receiving, and
   all that it needs is ready. The draft is ready if every feature is.
-- The cut is every unready optional feature that no mandatory feature needs.
-- The pairings hold the fewest tests that would close each feature's gap, and of such sets of tests
-  the likeliest to pass. A gap that needs a new implementation is reported as such.
+- A failure supports nothing and blocks nothing, however many there are. The report shows it so that
+  the chair can judge.
+- The cut is every unready feature that isn't essential. The report says whether making it would
+  leave a ready draft.
+- A feature's *gap* is what it lacks of its quorum. The pairings hold the fewest tests that would
+  close each gap, and of such sets of tests the likeliest to pass. A gap that needs a new
+  implementation is reported as such.
+- A test's *prospect* says how likely it is to pass. From best to worst, the pair passed on an older
+  revision, each has passed in its role, one has, neither has, or the pair failed last time.
 
 [NOTES.md](NOTES.md) has the finer points.
-
-Planning looks at every pair of implementations, for each feature with a gap. That takes about
-100 MB of memory for 1,000 implementations, and 1.7 GB for 4,000.
 
 ## A withdrawn implementation
 
@@ -67,10 +137,12 @@ The dossier may go on naming it, but the review is as though it had never been l
 - Each test that it sent or received is discarded as `withdrawn`, before any other reason, and
   gives its partner neither credit nor a prospect. That's the only place where the report names it.
 - It's never proposed or booked, even in a round that has it present.
-- It's in no family, and doesn't join the teams that it borrowed from.
+- It's in no family, and doesn't join the teams that it borrowed from. So a withdrawal can make a
+  draft ready with no new test.
 
 There's one exception. Its forks still share its code, so ancestry is traced through it as through a
-codebase, and they still count as one. An implementation that isn't withdrawn is *active*.
+codebase. They still count as one, though the report doesn't name the ancestor that joins them. An
+implementation that isn't withdrawn is *active*.
 
 ## An interop event
 
@@ -82,7 +154,7 @@ The dossier may describe one event:
 
 All these fields are required, and either list may be empty. The limit is at least 1, no two rounds
 have the same name, and everyone present is a listed implementation. The order of `present`, and
-repeats in it, don't matter. With that event, the relay example's report gains two sections:
+repeats in it, don't matter. Add that field to examples/relay.json, and its report gains these:
 
     Timetable
       am  1  birch -> ash-go  resumption   one has passed in its role
@@ -103,10 +175,9 @@ and the rest of the report are as without the event.
 - A test's *worth* is how many of its two roles give its feature a family that it still needs there,
   supposing that every test booked so far passes. A test worth 0 is never booked. Prospects are as
   in the pairings.
-- A feature is *essential* if it's held to the mandatory criteria. It's *out of reach* if it, or
-  anything that it needs however indirectly, has a gap that these implementations can't close,
-  whoever attends. Essential features *rank* first, then others within reach, then others out of
-  reach, which still get spare time.
+- A feature is *out of reach* if it, or anything that it needs however indirectly, has a gap that
+  these implementations can't close, whoever attends. Essential features *rank* first, then others
+  within reach, then others out of reach, which still get spare time.
 - A pair's meeting takes their best test, again and again, until it's full or none is worth
   anything. The best is decided by, in order: the higher rank, greater worth, the better
   prospect, the feature listed first, the sender listed first.
@@ -115,10 +186,8 @@ and the rest of the report are as without the event.
   within reach, most worth in all, fewest tests that failed last time, best prospects in total, the
   pair whose earlier member is listed first, then likewise its other member.
 
-That rule doesn't look ahead, so **a better timetable may exist.**
-
-Each booking looks at every free pair and every feature with a gap. With ten rounds and a limit of
-4, that takes about 0.1 s for 200 untested features and 30 implementations, and 3 s for 500 and 100.
+That rule doesn't look ahead, so **a better timetable may exist,** even one that would make the
+draft ready where the forecast says that it wouldn't be. The report gives no warning of that.
 
 ## The library
 
@@ -137,15 +206,27 @@ fn main() {
 }
 ```
 
-## What's proved, and what's tested
+## Time and memory
+
+An event is the slowest part, since each booking looks at every free pair and every feature with a
+gap. With ten rounds and a limit of 4, an event for 200 untested features and 30 implementations
+took 0.05 s. One for 500 features and 100 implementations took 2.3 s on the same machine, and has
+taken 4.3 to 5.2 s in other measurements.
+
+Planning looks at every pair of implementations, since a dossier isn't expected to list thousands.
+That takes about 110 MB of memory for 1,000 implementations, and 1.7 GB for 4,000.
+
+## What's proved, and what's only tested
 
 The claims are at the top of `review` and `forecast_comes_true`, in
-[interop.stet](src/interop/interop.stet), and [promises.stet](src/interop/promises.stet) defines
+[interop.stet](src/interop/interop.stet), and the files in [promises/](src/interop/promises) define
 their terms. They start from a `Dossier` and end at a `Report`, so reading JSON and printing are
 outside them. They take the dossier at its word: nothing notices an ancestor or a change that was
 left out, or revisions in the wrong order whose names don't show it.
 
-**Proved,** of every call of `review` that doesn't panic:
+### Proved
+
+These hold for every call of `review` that doesn't panic:
 
 - Once read, a dossier is refused exactly when it has no features or no revisions, uses a name that
   isn't listed as the right kind of thing, lists a revision or a round twice, lists a name as both
@@ -166,7 +247,7 @@ left out, or revisions in the wrong order whose names don't show it.
 - A failure that would have counted, had it passed, is listed in its feature's `failures`.
 - A feature is held to the mandatory criteria exactly when it's mandatory or a mandatory feature
   needs it, however indirectly. Any other is held to the optional criteria. The report states each
-  feature's *quorum*: how many families have to send it, and how many have to receive it.
+  feature's quorum.
 - A feature is ready exactly when it, and all that it needs, has enough senders and receivers. The
   draft is ready exactly when every feature is.
 - A feature waits for exactly the unready features in its `needs`, other than itself, once each.
@@ -182,47 +263,49 @@ left out, or revisions in the wrong order whose names don't show it.
 - There's a timetable exactly when there's an event, and it has the event's rounds, in order. Nobody
   is booked twice in a round, or in a round that they miss. Each meeting is of two implementations
   from different families, has from one test up to the limit, and asks neither for a role that it
-  lacks. Which meetings are booked, or that any are, is only tested.
+  lacks.
 - A meeting never takes a test while its pair could run one of a higher rank that's worth something.
   There, the gaps that can't be closed are those that the report lists.
 - The forecast comes true if each booked test is added as a pass at the revision that the report
   names, at the end of `tests` and in the timetable's order, and nothing else changes. The next
   review then has the forecast's verdict and cut, and each feature lacks just what was forecast.
 
-**Proved,** of the function that picks the names for the text's senders and receivers: each took
-that role in one of the passes that it's given. That it's given those that count, picks each
-family's first, and has its names printed in the right columns is only tested, on random results.
+One thing is proved of the text report. The function that picks the names for its senders and
+receivers only picks those who took that role in one of the passes that it's given.
 
-**Only tested,** against a plain model on random dossiers of up to five features and five
-implementations:
+### Only tested
 
-- That the revision that the report names, and that the forecast supposes, is the last one listed.
-- That the list of discarded tests has just those that don't count, in order and with the right
-  reasons. Of that list, only the entries for a withdrawn implementation's tests are proved.
-- The families' names, the order of `unready_needs`, and that `failures` has nothing extra.
-- That no prospect depends on a withdrawn implementation. Apart from its discarded tests, the report
-  is the same as if the chair had deleted it and its tests, and kept it only as an unnamed ancestor.
-- That a second review, after the cut is made or the proposed tests have passed, gives the verdict
-  that the first one foretold.
-- That the proposed tests are the fewest, and then the likeliest, by a search of every set of tests.
-  Each one's prospect is checked too, and so is the order of the pairings.
+Random dossiers of up to five features and five implementations, or eight implementations with an
+event, are compared with a plain model. That and other random inputs test the following:
 
-**Only tested,** against a plain model on random events with up to eight implementations:
+- The revision that the report names, and that the forecast supposes, is the last one listed.
+- The list of discarded tests has just those that don't count, in order and with the right reasons.
+  Of that list, only the entries for a withdrawn implementation's tests are proved.
+- The families have the right names, `unready_needs` is in order, and `failures` has nothing extra.
+- No prospect depends on a withdrawn implementation. Apart from its discarded tests, the report is
+  the same as if the chair had deleted it and its tests, and kept it only as an unnamed ancestor.
+- A second review, after the cut is made or the proposed tests have passed, gives the verdict that
+  the first one foretold.
+- The proposed tests are the fewest, and then the likeliest, by a search of every set of tests. Each
+  has the right prospect, and the pairings are in order.
+- An event books just the meetings that the booking rule gives, with true prospects and no test
+  worth 0. The proofs don't say that any meeting is booked.
+- The rest of the report is identical to the one without the event.
+- The forecast also comes true if the event is removed when its results are added.
+- A refusal for the revisions' order names two that are out of order.
+- The text shows each family, in the right column, by its first member to take that role in a pass
+  that counts. Each printed prospect's words are true of the results.
 
-- That the timetable is the one that the booking rule gives, with true prospects and no test worth 0.
-- That the rest of the report is identical to the one without the event.
-- That the forecast also comes true if the event is removed when its results are added.
-
-**Only tested,** on random input: that a refusal for the revisions' order names two that are out of
-order, and that each printed prospect's words are true of the results.
-
-**Only tested,** by examples: reading JSON, including that an unknown field is refused; which
-problem a refusal names; the printed report; and the exit codes. test/large.py runs 225,000 tests,
+Examples test the reading of JSON, including that an unknown field is refused. They also test which
+problem a refusal names, the printed report, and the exit codes. test/large.py runs 225,000 tests,
 100 implementations with 500 untested features, a quorum of 201 among 200 implementations,
 chains of 50,000 dependencies and ancestors, an event of 100 meetings, a meeting of 100,000 tests,
 50,000 withdrawn implementations and 200,000 revisions. Each takes about a second or less.
 
-**Checked at run time:** that an event's limit and each number in the criteria are at least 1. A
-smaller one is refused in JSON, but panics if you build the `Dossier` in code. Some lookups and some
-arithmetic are checked too, and only a bug could make those fail. That a review always ends, and
-never panics, is only tested.
+That a review always ends, and never panics, is only tested too.
+
+### Checked at run time
+
+An event's limit and each number in the criteria have to be at least 1. A smaller one is refused in
+JSON, but panics if you build the `Dossier` in code. Some lookups and some arithmetic are checked
+too, and only a bug could make those fail.

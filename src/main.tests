@@ -4,6 +4,7 @@ import server/scenarios { CommandResult, run_command }
 
 const relay: Str = embed "../examples/relay.json"
 const relay_report: Str = embed "../examples/relay.txt"
+const readme: Str = embed "../README.md"
 
 // One mandatory feature, f, which has passed at revision 00 from each of these senders to its
 // receiver. The implementations are a and b.
@@ -36,6 +37,19 @@ fn with_tool(scene: fn()) {
 test "an unready draft exits with 1" with scenarios {
   with_tool(() => {
     expect run_command("relay.json") == CommandResult { exit_code: 1, stdout: relay_report }
+  })
+}
+
+fn readme_between(start: Str, end: Str) -> Text {
+  (_, rest) = readme.cut_text(start)
+  (inside, _) = (rest else panic("the README has an example")).cut_text(end)
+  inside
+}
+
+test "the README's example prints the report that it shows" with scenarios {
+  with_tool(() => {
+    expect run_command("-", input: readme_between("<<'END'\n", "END\n"))
+      == CommandResult { exit_code: 1, stdout: readme_between("```text\n", "```") }
   })
 }
 
