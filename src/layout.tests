@@ -261,7 +261,7 @@ test "a feature's unready needs are printed in the order written" {
     == ["unready, waits for h, g", "unready", "unready"]
 }
 
-test "two features that need each other wait for each other, and only the one with a gap is tested" {
+test "features that need each other wait for each other, and only one with a gap is tested" {
   var draft = Dossier { ..with_names(["f", "g"], ["a", "b"]), tests: both_ways("f") }
   draft.features["f"].needs = ["g"]
   draft.features["g"].needs = ["f"]

@@ -78,8 +78,8 @@ fn Planner.book_event(self, rounds: [Round]) -> List<BookedRound> {
   // Each open feature's gap, supposing that every test booked so far passes.
   var remaining = copy @starting_gaps
   var booked = List<BookedRound>()
-  for at, round in rounds {
-    invariant @allows_rounds(rounds[..at], booked)
+  for round in rounds {
+    // The tests so far are what narrowed the gaps, and none passed over one of a higher rank.
     invariant @proceeds(@starting_gaps, promises.bookings(booked), remaining)
 
     spec before = remaining

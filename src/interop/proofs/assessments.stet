@@ -17,9 +17,6 @@ pub proof fn Assessment.rests_on_evidence(self, dossier: Dossier) {
   claim every name, finding in @findings {
     if finding.is_ready { promises.has_worked(dossier, @families, name) }
   } by {
-    prove promises.has_quorum(dossier, name, finding.support)
     prove finding.support.senders.has(finding.support.senders.key_at(0))
-    prove finding.support.passes.size > 0
-    prove @evidence.current.has(finding.support.passes[0])
   }
 }

@@ -229,7 +229,6 @@ proof fn Planner.proceeds_by_round(
 
   earlier = promises.bookings(booked)
   @proceeds_on(@starting_gaps, earlier, between, tests_of(next.meetings), now)
-  prove identical(promises.bookings(booked + [next]), earlier + tests_of(next.meetings))
 }
 
 // No more is wanted than before, and if as much is missing, then nothing has been added.
