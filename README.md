@@ -91,8 +91,8 @@ The last four fields may be left out. The criteria have these defaults:
 
 ### When it's refused
 
-A dossier is refused if it has an unknown field or name, no features, no revisions, or a number
-below 1 in its criteria. The command then prints a message and no report.
+A dossier is refused if it has an unknown field or name, a name that stands for two things, no
+features, no revisions, or a quorum below 1. The command then prints a message and no report.
 
 A path in a message counts from 0, while "test 2" and the numbers in the report count from 1. So
 both of these are about the second test:
